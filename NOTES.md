@@ -1,0 +1,17 @@
+# Notes
+
+## Open questions about the spec
+- **How soon must a restart be confirmed?** We take it to be by the very next arrival, apart from repeats of the jump itself. Otherwise two strays that came hours apart could add up to a restart.
+- **What is a huge jump?** The spec gives no size. The defaults are RFC 3550's, more than 3,000 ahead or 100 behind, and both are options. So an outage of 3,000 messages or more reads as a restart and not as loss, and two consecutive numbers that are both over 100 late read as a restart too.
+- **What about a message that comes after its hole has left the window?** The meter can no longer tell it from a duplicate. We count it as too late, and its number stays lost.
+
+## Rules that must always hold
+1. Every number in the observed range is exactly one of received, pending or lost.
+2. A late message inside the window fills its hole and counts as reordered. No number is received twice.
+3. A number isn't called lost until it leaves the window or its run ends, and a loss is never taken back.
+4. A huge jump is a restart only once the next number confirms it. The numbers that it skips are never called lost.
+5. The changes in all the reports add up to the totals, so nothing is reported twice or missed.
+6. Every lost number is a single loss, in one burst, or in the stretch of losses that hasn't ended yet.
+7. The meter's memory doesn't grow with the traffic.
+
+## Other rules
