@@ -2,3 +2,58 @@
 // small window of bits and storing none of the messages.
 
 pub module
+
+import ./counts
+import ./options
+import ./run { Run }
+
+pub type Counts = counts.Counts
+pub type InvalidOptions = options.InvalidOptions
+pub type Options = options.Options
+pub type Outcome = run.Outcome
+
+pub data SequenceOutOfRange { sequence: Int, modulus: Int }
+
+SequenceOutOfRange is Shown {
+  fn text(self) -> Text { "sequence number {@sequence} isn't from 0 to {@modulus - 1}" }
+}
+
+// Measures the messages of one sender.
+pub type Meter { settings: Options, current: Run? = none, recent: Counts = Counts {} }
+  where settings.problem() is none
+
+pub fn Meter.new(settings: Options = Options {}) -> Meter fails InvalidOptions {
+  if settings.problem() is some(problem) { fail problem }
+  Meter { settings }
+}
+
+// Records one message. Call it in the order that they arrive. If it fails, nothing has changed.
+pub fn Meter.record(edit self, sequence: Int) -> Outcome fails SequenceOutOfRange {
+  modulus = @settings.modulus
+  if not (0 <= sequence < modulus) { fail SequenceOutOfRange { sequence, modulus } }
+
+  outcome = @place(sequence)
+  @recent.arrivals += 1
+  match outcome {
+    :duplicate(_) => @recent.duplicates += 1
+    :too_late(_) => @recent.too_late += 1
+    :stray => @recent.strays += 1
+    :in_order(_) | :reordered(_) => {}
+  }
+
+  outcome
+}
+
+// Returns the counts since the meter was made.
+pub fn Meter.totals(self) -> Counts { @recent }
+
+fn Meter.place(edit self, sequence: Int) -> Outcome {
+  edit current = @current else {
+    @current = Run.start(sequence, @settings.window, edit @recent)
+    return :in_order(sequence)
+  }
+
+  highest = current.highest
+  offset = @settings.offset(highest.floor_mod(@settings.modulus), sequence) else return :stray
+  current.record(highest + offset, edit @recent)
+}

@@ -1,0 +1,61 @@
+// What a meter has seen.
+
+pub data Counts {
+  // The numbers in the observed range. This is always received + pending + lost.
+  expected: Int = 0,
+  // Numbers that arrived before they left the window.
+  received: Int = 0,
+  // Holes that are still in the window, and may yet be filled.
+  pending: Int = 0,
+  // Holes that were never filled.
+  lost: Int = 0,
+
+  // Every message that was recorded, whatever became of it.
+  arrivals: Int = 0,
+  // Further copies of a number in the window.
+  duplicates: Int = 0,
+  // Messages from behind the window. Each is either a duplicate or a number that stays lost.
+  too_late: Int = 0,
+  // Huge jumps.
+  strays: Int = 0,
+
+  // Received numbers that came after a higher one.
+  reordered: Int = 0,
+  // A reordered message's displacement is how far it was behind the highest number.
+  displacement_sum: Int = 0,
+  max_displacement: Int = 0,
+}
+
+// Returns the mean displacement of the reordered messages, or none if there weren't any.
+pub fn Counts.mean_displacement(self) -> F64? { ratio(@displacement_sum, @reordered) }
+
+// Returns the share of numbers that were lost, from 0 to 1, among those that were received or lost.
+// Returns none if there weren't any.
+pub fn Counts.loss_rate(self) -> F64? { ratio(@lost, @received + @lost) }
+
+fn ratio(part: Int, whole: Int) -> F64? {
+  if whole == 0 { none } else { F64(part) / F64(whole) }
+}
+
+// The range grew by this many numbers, and each is pending until it's received or lost.
+internal fn Counts.add_pending(edit self, count: Int) {
+  @expected += count
+  @pending += count
+}
+
+internal fn Counts.receive(edit self) {
+  @pending -= 1
+  @received += 1
+}
+
+internal fn Counts.receive_reordered(edit self, displacement: Int) {
+  @receive()
+  @reordered += 1
+  @displacement_sum += displacement
+  @max_displacement = max(@max_displacement, displacement)
+}
+
+internal fn Counts.lose(edit self, count: Int) {
+  @pending -= count
+  @lost += count
+}

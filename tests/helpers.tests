@@ -1,0 +1,12 @@
+import linkmeter { Meter, Options, Outcome }
+
+// Limits that are small enough to reach by hand.
+pub const small = Options { modulus: 256, window: 4, max_behind: 8, max_ahead: 20 }
+
+pub fn deliver(edit meter: Meter, sequence: Int) -> Outcome { meter.record(sequence) }
+
+pub fn meter_after(sequences: [Int], options: Options = small) -> Meter {
+  var meter = Meter.new(options)
+  for sequence in sequences { _ = deliver(edit meter, sequence) }
+  meter
+}
