@@ -1,5 +1,7 @@
-// What a meter has seen.
+// What a meter has seen, either in all or between two reports.
 
+// Between two reports, each field is how much its total changed, so pending is negative if more
+// holes were settled than opened. But a field that starts with max_ is the largest in that time.
 pub data Counts {
   // The numbers in the observed range. This is always received + pending + lost.
   expected: Int = 0,
@@ -35,6 +37,23 @@ pub fn Counts.loss_rate(self) -> F64? { ratio(@lost, @received + @lost) }
 
 fn ratio(part: Int, whole: Int) -> F64? {
   if whole == 0 { none } else { F64(part) / F64(whole) }
+}
+
+// Returns the counts for this stretch of time and the next one together.
+internal fn Counts.plus(self, later: Counts) -> Counts {
+  Counts {
+    expected: @expected + later.expected,
+    received: @received + later.received,
+    pending: @pending + later.pending,
+    lost: @lost + later.lost,
+    arrivals: @arrivals + later.arrivals,
+    duplicates: @duplicates + later.duplicates,
+    too_late: @too_late + later.too_late,
+    strays: @strays + later.strays,
+    reordered: @reordered + later.reordered,
+    displacement_sum: @displacement_sum + later.displacement_sum,
+    max_displacement: max(@max_displacement, later.max_displacement),
+  }
 }
 
 // The range grew by this many numbers, and each is pending until it's received or lost.

@@ -18,9 +18,21 @@ SequenceOutOfRange is Shown {
   fn text(self) -> Text { "sequence number {@sequence} isn't from 0 to {@modulus - 1}" }
 }
 
+pub data Report {
+  // Since the meter was made.
+  total: Counts,
+  // Since the last report.
+  change: Counts,
+}
+
 // Measures the messages of one sender.
-pub type Meter { settings: Options, current: Run? = none, recent: Counts = Counts {} }
-  where settings.problem() is none
+pub type Meter {
+  settings: Options,
+  current: Run? = none,
+  // The counts up to the last report, and those since.
+  reported: Counts = Counts {},
+  recent: Counts = Counts {},
+} where settings.problem() is none
 
 pub fn Meter.new(settings: Options = Options {}) -> Meter fails InvalidOptions {
   if settings.problem() is some(problem) { fail problem }
@@ -44,8 +56,24 @@ pub fn Meter.record(edit self, sequence: Int) -> Outcome fails SequenceOutOfRang
   outcome
 }
 
-// Returns the counts since the meter was made.
-pub fn Meter.totals(self) -> Counts { @recent }
+// Returns the counts since the meter was made, without affecting the next report.
+pub fn Meter.totals(self) -> Counts { @reported.plus(@recent) }
+
+// Returns the totals and what has changed since the last report. The next change starts here.
+pub fn Meter.report(edit self) -> Report {
+  @reported = @totals()
+  Report { total: @reported, change: replace(edit @recent, Counts {}) }
+}
+
+// Returns the last report of a stream that has ended. No hole can be filled now, so all are lost.
+pub fn Meter.finish(take self) -> Report {
+  @finish_run()
+  @report()
+}
+
+fn Meter.finish_run(edit self) {
+  if @current.take() is some(ended) { ended.finish(edit @recent) }
+}
 
 fn Meter.place(edit self, sequence: Int) -> Outcome {
   edit current = @current else {

@@ -36,6 +36,11 @@ internal fn Run.record(edit self, number: Int, edit counts: Counts) -> Outcome {
   :reordered(number)
 }
 
+// Settles the remaining holes as lost.
+internal fn Run.finish(take self, edit counts: Counts) {
+  for _ in 0..@window.size { @slide(false, edit counts) }
+}
+
 fn Run.advance_to(edit self, number: Int, edit counts: Counts) {
   skipped = number - @highest - 1
   counts.add_pending(skipped + 1)
