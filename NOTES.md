@@ -15,3 +15,4 @@
 7. The meter's memory doesn't grow with the traffic.
 
 ## Other rules
+- A burst is counted whole, in the report during which it ends, even if some of its losses were in earlier reports.

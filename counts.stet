@@ -1,7 +1,7 @@
 // What a meter has seen, either in all or between two reports.
 
-// Between two reports, each field is how much its total changed, so pending is negative if more
-// holes were settled than opened. But a field that starts with max_ is the largest in that time.
+// Between two reports, each field is how much its total changed, so pending and open_losses can be
+// negative. But a field that starts with max_ is the largest in that time.
 pub data Counts {
   // The numbers in the observed range. This is always received + pending + lost.
   expected: Int = 0,
@@ -26,10 +26,23 @@ pub data Counts {
   // A reordered message's displacement is how far it was behind the highest number.
   displacement_sum: Int = 0,
   max_displacement: Int = 0,
+
+  // Lost numbers whose neighbors both arrived.
+  single_losses: Int = 0,
+  // Stretches of two or more lost numbers in a row.
+  bursts: Int = 0,
+  burst_losses: Int = 0,
+  max_burst: Int = 0,
+  // The lost numbers just behind the window. They become a single loss or a burst when the next
+  // received number leaves it, so lost is always single_losses + burst_losses + open_losses.
+  open_losses: Int = 0,
 }
 
 // Returns the mean displacement of the reordered messages, or none if there weren't any.
 pub fn Counts.mean_displacement(self) -> F64? { ratio(@displacement_sum, @reordered) }
+
+// Returns the mean length of the bursts, or none if there weren't any.
+pub fn Counts.mean_burst(self) -> F64? { ratio(@burst_losses, @bursts) }
 
 // Returns the share of numbers that were lost, from 0 to 1, among those that were received or lost.
 // Returns none if there weren't any.
@@ -53,6 +66,11 @@ internal fn Counts.plus(self, later: Counts) -> Counts {
     reordered: @reordered + later.reordered,
     displacement_sum: @displacement_sum + later.displacement_sum,
     max_displacement: max(@max_displacement, later.max_displacement),
+    single_losses: @single_losses + later.single_losses,
+    bursts: @bursts + later.bursts,
+    burst_losses: @burst_losses + later.burst_losses,
+    max_burst: max(@max_burst, later.max_burst),
+    open_losses: @open_losses + later.open_losses,
   }
 }
 
@@ -77,4 +95,17 @@ internal fn Counts.receive_reordered(edit self, displacement: Int) {
 internal fn Counts.lose(edit self, count: Int) {
   @pending -= count
   @lost += count
+  @open_losses += count
+}
+
+// A stretch of this many lost numbers has ended.
+internal fn Counts.close_losses(edit self, length: Int) {
+  @open_losses -= length
+  if length == 1 {
+    @single_losses += 1
+  } else if length > 1 {
+    @bursts += 1
+    @burst_losses += length
+    @max_burst = max(@max_burst, length)
+  }
 }

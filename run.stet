@@ -13,7 +13,13 @@ pub type Outcome =
 
 // The observed range is lowest..=highest. The window's top bit is for highest, and it has no holes
 // below lowest.
-internal type Run { internal readonly lowest: Int, internal readonly highest: Int, window: Window }
+internal type Run {
+  internal readonly lowest: Int,
+  internal readonly highest: Int,
+  window: Window,
+  // How many holes have left the window since a received number last did.
+  open_losses: Size = 0,
+}
 
 internal fn Run.start(number: Int, window_size: Size, edit counts: Counts) -> Run {
   counts.add_pending(1)
@@ -36,7 +42,7 @@ internal fn Run.record(edit self, number: Int, edit counts: Counts) -> Outcome {
   :reordered(number)
 }
 
-// Settles the remaining holes as lost.
+// Settles the remaining holes as lost. The highest number leaves last, which ends the last burst.
 internal fn Run.finish(take self, edit counts: Counts) {
   for _ in 0..@window.size { @slide(false, edit counts) }
 }
@@ -47,14 +53,24 @@ fn Run.advance_to(edit self, number: Int, edit counts: Counts) {
   for _ in 0..min(skipped, @window.size) { @slide(true, edit counts) }
 
   // By now the window is all holes, so sliding in more would leave it as it is.
-  if skipped > @window.size { counts.lose(skipped - @window.size) }
+  if skipped > @window.size { @lose(skipped - @window.size, edit counts) }
   @slide(false, edit counts)
   counts.receive()
   @highest = number
 }
 
 fn Run.slide(edit self, is_hole: Bool, edit counts: Counts) {
-  if @window.slide(is_hole) { counts.lose(1) }
+  if @window.slide(is_hole) {
+    @lose(1, edit counts)
+  } else {
+    counts.close_losses(@open_losses)
+    @open_losses = 0
+  }
+}
+
+fn Run.lose(edit self, count: Size, edit counts: Counts) {
+  counts.lose(count)
+  @open_losses += count
 }
 
 // The first message to arrive may have overtaken others, so the range can grow at its low end too.
