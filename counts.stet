@@ -1,7 +1,7 @@
 // What a meter has seen, either in all or between two reports.
 
-// Between two reports, each field is how much its total changed, so pending and open_losses can be
-// negative. But a field that starts with max_ is the largest in that time.
+// Between two reports, each field is how much its total changed, so pending, held and open_losses
+// can be negative. But a field that starts with max_ is the largest in that time.
 pub data Counts {
   // The numbers in the observed range. This is always received + pending + lost.
   expected: Int = 0,
@@ -12,14 +12,19 @@ pub data Counts {
   // Holes that were never filled.
   lost: Int = 0,
 
-  // Every message that was recorded, whatever became of it.
+  // Every message. This is always received + duplicates + too_late + strays + held.
   arrivals: Int = 0,
-  // Further copies of a number in the window.
+  // Further copies of a number in the window, or of the jump that's held.
   duplicates: Int = 0,
   // Messages from behind the window. Each is either a duplicate or a number that stays lost.
   too_late: Int = 0,
-  // Huge jumps.
+  // Huge jumps that the next arrival didn't confirm.
   strays: Int = 0,
+  // This is 1 while a huge jump waits for the next arrival.
+  held: Int = 0,
+
+  // Huge jumps that were confirmed.
+  restarts: Int = 0,
 
   // Received numbers that came after a higher one.
   reordered: Int = 0,
@@ -63,6 +68,8 @@ internal fn Counts.plus(self, later: Counts) -> Counts {
     duplicates: @duplicates + later.duplicates,
     too_late: @too_late + later.too_late,
     strays: @strays + later.strays,
+    held: @held + later.held,
+    restarts: @restarts + later.restarts,
     reordered: @reordered + later.reordered,
     displacement_sum: @displacement_sum + later.displacement_sum,
     max_displacement: max(@max_displacement, later.max_displacement),

@@ -29,6 +29,8 @@ pub data Report {
 pub type Meter {
   settings: Options,
   current: Run? = none,
+  // The sequence number of a huge jump that's waiting to be confirmed.
+  jump: Int? = none,
   // The counts up to the last report, and those since.
   reported: Counts = Counts {},
   recent: Counts = Counts {},
@@ -49,7 +51,8 @@ pub fn Meter.record(edit self, sequence: Int) -> Outcome fails SequenceOutOfRang
   match outcome {
     :duplicate(_) => @recent.duplicates += 1
     :too_late(_) => @recent.too_late += 1
-    :stray => @recent.strays += 1
+    :held => @recent.held += 1
+    :restarted(_) => @recent.restarts += 1
     :in_order(_) | :reordered(_) => {}
   }
 
@@ -65,23 +68,53 @@ pub fn Meter.report(edit self) -> Report {
   Report { total: @reported, change: replace(edit @recent, Counts {}) }
 }
 
-// Returns the last report of a stream that has ended. No hole can be filled now, so all are lost.
+// Returns the last report of a stream that has ended. No hole can be filled now, so all are lost,
+// and a jump that's held is a stray.
 pub fn Meter.finish(take self) -> Report {
+  @reject_jump()
   @finish_run()
   @report()
 }
 
-fn Meter.finish_run(edit self) {
-  if @current.take() is some(ended) { ended.finish(edit @recent) }
-}
-
 fn Meter.place(edit self, sequence: Int) -> Outcome {
+  if @jump is some(jump) {
+    if sequence == jump { return :duplicate(sequence) }
+    if sequence == @settings.after(jump) { return @restart_at(jump) }
+    @reject_jump()
+  }
+
   edit current = @current else {
     @current = Run.start(sequence, @settings.window, edit @recent)
     return :in_order(sequence)
   }
 
   highest = current.highest
-  offset = @settings.offset(highest.floor_mod(@settings.modulus), sequence) else return :stray
+  offset = @settings.offset(highest.floor_mod(@settings.modulus), sequence) else {
+    @jump = sequence
+    return :held
+  }
+
   current.record(highest + offset, edit @recent)
+}
+
+// Begins a new run with the jump and the number that confirmed it.
+fn Meter.restart_at(edit self, jump: Int) -> Outcome {
+  @jump = none
+  @recent.held -= 1
+  @finish_run()
+  var next = Run.start(jump, @settings.window, edit @recent)
+  _ = next.record(jump + 1, edit @recent)
+  @current = next
+  :restarted(jump + 1)
+}
+
+fn Meter.reject_jump(edit self) {
+  if @jump.take() is not none {
+    @recent.held -= 1
+    @recent.strays += 1
+  }
+}
+
+fn Meter.finish_run(edit self) {
+  if @current.take() is some(ended) { ended.finish(edit @recent) }
 }

@@ -59,3 +59,8 @@ internal fn Options.offset(self, highest: Int, sequence: Int) -> Int? {
   if @modulus - ahead <= @max_behind { return ahead - @modulus }
   none
 }
+
+// Returns the sequence number that a sender uses next.
+internal fn Options.after(self, sequence: Int) -> Int {
+  if sequence == @modulus - 1 { 0 } else { sequence + 1 }
+}

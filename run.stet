@@ -8,8 +8,9 @@ pub type Outcome =
   | in_order(Int)   // It's the highest so far, though it may have skipped some.
   | reordered(Int)  // It came after a higher number, and still counts as received.
   | duplicate(Int)
-  | too_late(Int)  // It's behind the window.
-  | stray
+  | too_late(Int)   // It's behind the window.
+  | held            // It's a huge jump, and the next arrival decides what it was.
+  | restarted(Int)  // It confirmed a restart. The new run begins with the number before it.
 
 // The observed range is lowest..=highest. The window's top bit is for highest, and it has no holes
 // below lowest.

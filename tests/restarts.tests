@@ -1,0 +1,49 @@
+import linkmeter { Counts }
+import ./helpers { deliver, meter_after }
+
+test "a huge jump is a restart once the next number confirms it" {
+  jump = each(73, 150, 43, 255)  // Just too far ahead, far off, just too far behind, and the last.
+  var meter = meter_after([50, 52])
+  expect deliver(edit meter, jump) == :held
+  expect meter.totals() is Counts { expected: 3, pending: 1, held: 1, restarts: 0, .. }
+  expect deliver(edit meter, (jump + 1) % 256) == :restarted(jump + 1)
+
+  // Only the old run's hole is lost, and both of the new numbers are received.
+  expect meter.totals()
+    == Counts { expected: 5, received: 4, lost: 1, arrivals: 4, restarts: 1, single_losses: 1 }
+
+  expect deliver(edit meter, (jump + 2) % 256) == :in_order(jump + 2)
+}
+
+test "a lone jump leaves the run as it was" {
+  var meter = meter_after([50, 52, 150])
+  expect deliver(edit meter, 51) == :reordered(51)
+  expect meter.totals() is Counts { expected: 3, received: 3, strays: 1, held: 0, .. }
+}
+
+test "a confirmation has to come next" {
+  expect meter_after([50, 150, 51, 151]).totals() is Counts { restarts: 0, strays: 1, held: 1, .. }
+}
+
+test "a jump that isn't consecutive takes the place of the one before" {
+  var meter = meter_after([50, 150])
+  expect deliver(edit meter, 152) == :held
+  expect deliver(edit meter, 153) == :restarted(153)
+  expect meter.totals() is Counts { expected: 3, strays: 1, restarts: 1, .. }
+}
+
+test "a jump can't confirm itself" {
+  var meter = meter_after([50, 150])
+  expect deliver(edit meter, 150) == :duplicate(150)
+  expect meter.totals().restarts == 0
+  expect deliver(edit meter, 151) == :restarted(151)
+}
+
+test "a burst doesn't carry over a restart" {
+  total = meter_after([50, 53, 150, 151, 154]).finish().total
+  expect total is Counts { bursts: 2, max_burst: 2, .. }
+}
+
+test "a jump at the end of the stream is a stray" {
+  expect meter_after([50, 150]).finish().total is Counts { expected: 1, strays: 1, held: 0, .. }
+}
