@@ -18,3 +18,4 @@
 - A burst is counted whole, in the report during which it ends, even if some of its losses were in earlier reports.
 - A restart settles the old run's pending holes as lost. A straggler from that run is then judged against the new one, and is usually a stray.
 - A repeat of a held jump is a duplicate, and neither confirms nor rejects it.
+- Jitter is taken over received messages only, in the order that they arrive. The estimate carries over a restart, but the step in the sender's clock is left out.

@@ -41,6 +41,9 @@ pub data Counts {
   // The lost numbers just behind the window. They become a single loss or a burst when the next
   // received number leaves it, so lost is always single_losses + burst_losses + open_losses.
   open_losses: Int = 0,
+
+  // The highest estimate of jitter just after a message was received.
+  max_jitter: Duration = 0s,
 }
 
 // Returns the mean displacement of the reordered messages, or none if there weren't any.
@@ -78,6 +81,7 @@ internal fn Counts.plus(self, later: Counts) -> Counts {
     burst_losses: @burst_losses + later.burst_losses,
     max_burst: max(@max_burst, later.max_burst),
     open_losses: @open_losses + later.open_losses,
+    max_jitter: max(@max_jitter, later.max_jitter),
   }
 }
 

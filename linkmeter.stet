@@ -4,6 +4,7 @@
 pub module
 
 import ./counts
+import ./jitter { Jitter }
 import ./options
 import ./run { Run }
 
@@ -23,14 +24,19 @@ pub data Report {
   total: Counts,
   // Since the last report.
   change: Counts,
+  // The current estimate of how much transit time varies from one received message to the next.
+  jitter: Duration,
 }
+
+// A huge jump that's waiting to be confirmed.
+type Jump { sequence: Int, transit: Duration }
 
 // Measures the messages of one sender.
 pub type Meter {
   settings: Options,
   current: Run? = none,
-  // The sequence number of a huge jump that's waiting to be confirmed.
-  jump: Int? = none,
+  jump: Jump? = none,
+  timing: Jitter = Jitter.new(),
   // The counts up to the last report, and those since.
   reported: Counts = Counts {},
   recent: Counts = Counts {},
@@ -42,18 +48,25 @@ pub fn Meter.new(settings: Options = Options {}) -> Meter fails InvalidOptions {
 }
 
 // Records one message. Call it in the order that they arrive. If it fails, nothing has changed.
-pub fn Meter.record(edit self, sequence: Int) -> Outcome fails SequenceOutOfRange {
+//
+// sent is by the sender's clock, and arrived is by yours. Each is the time since any fixed origin,
+// and the two origins can differ.
+pub fn Meter.record(edit self, sequence: Int, sent: Duration, arrived: Duration) -> Outcome
+    fails SequenceOutOfRange {
   modulus = @settings.modulus
   if not (0 <= sequence < modulus) { fail SequenceOutOfRange { sequence, modulus } }
 
-  outcome = @place(sequence)
+  transit = arrived - sent
+  outcome = @place(sequence, transit)
   @recent.arrivals += 1
   match outcome {
     :duplicate(_) => @recent.duplicates += 1
     :too_late(_) => @recent.too_late += 1
     :held => @recent.held += 1
-    :restarted(_) => @recent.restarts += 1
-    :in_order(_) | :reordered(_) => {}
+    :in_order(_) | :reordered(_) | :restarted(_) => {
+      @timing.add(transit)
+      @recent.max_jitter = max(@recent.max_jitter, @timing.estimate())
+    }
   }
 
   outcome
@@ -65,7 +78,7 @@ pub fn Meter.totals(self) -> Counts { @reported.plus(@recent) }
 // Returns the totals and what has changed since the last report. The next change starts here.
 pub fn Meter.report(edit self) -> Report {
   @reported = @totals()
-  Report { total: @reported, change: replace(edit @recent, Counts {}) }
+  Report { total: @reported, change: replace(edit @recent, Counts {}), jitter: @timing.estimate() }
 }
 
 // Returns the last report of a stream that has ended. No hole can be filled now, so all are lost,
@@ -76,10 +89,10 @@ pub fn Meter.finish(take self) -> Report {
   @report()
 }
 
-fn Meter.place(edit self, sequence: Int) -> Outcome {
+fn Meter.place(edit self, sequence: Int, transit: Duration) -> Outcome {
   if @jump is some(jump) {
-    if sequence == jump { return :duplicate(sequence) }
-    if sequence == @settings.after(jump) { return @restart_at(jump) }
+    if sequence == jump.sequence { return :duplicate(sequence) }
+    if sequence == @settings.after(jump.sequence) { return @restart_at(jump) }
     @reject_jump()
   }
 
@@ -90,7 +103,7 @@ fn Meter.place(edit self, sequence: Int) -> Outcome {
 
   highest = current.highest
   offset = @settings.offset(highest.floor_mod(@settings.modulus), sequence) else {
-    @jump = sequence
+    @jump = Jump { sequence, transit }
     return :held
   }
 
@@ -98,14 +111,16 @@ fn Meter.place(edit self, sequence: Int) -> Outcome {
 }
 
 // Begins a new run with the jump and the number that confirmed it.
-fn Meter.restart_at(edit self, jump: Int) -> Outcome {
+fn Meter.restart_at(edit self, jump: Jump) -> Outcome {
   @jump = none
   @recent.held -= 1
+  @recent.restarts += 1
+  @timing.rebase(jump.transit)
   @finish_run()
-  var next = Run.start(jump, @settings.window, edit @recent)
-  _ = next.record(jump + 1, edit @recent)
+  var next = Run.start(jump.sequence, @settings.window, edit @recent)
+  _ = next.record(jump.sequence + 1, edit @recent)
   @current = next
-  :restarted(jump + 1)
+  :restarted(jump.sequence + 1)
 }
 
 fn Meter.reject_jump(edit self) {

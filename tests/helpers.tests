@@ -3,7 +3,8 @@ import linkmeter { Meter, Options, Outcome }
 // Limits that are small enough to reach by hand.
 pub const small = Options { modulus: 256, window: 4, max_behind: 8, max_ahead: 20 }
 
-pub fn deliver(edit meter: Meter, sequence: Int) -> Outcome { meter.record(sequence) }
+// Records a message whose times don't matter.
+pub fn deliver(edit meter: Meter, sequence: Int) -> Outcome { meter.record(sequence, 0s, 0s) }
 
 pub fn meter_after(sequences: [Int], options: Options = small) -> Meter {
   var meter = Meter.new(options)
