@@ -53,6 +53,10 @@ internal fn Options.problem(self) -> InvalidOptions? {
 // huge jump. Both are numbers as they were sent.
 internal fn Options.offset(self, highest: Int, sequence: Int) -> Int? {
   require @problem() is none, 0 <= highest < @modulus, 0 <= sequence < @modulus
+  claim if result is some(step) { @is_step(highest, step, sequence) }
+  claim every step: Int {
+    if @is_step(highest, step, sequence) { result == step }
+  }
 
   ahead = if sequence >= highest { sequence - highest } else { sequence - highest + @modulus }
   if ahead <= @max_ahead { return ahead }
@@ -63,4 +67,9 @@ internal fn Options.offset(self, highest: Int, sequence: Int) -> Int? {
 // Returns the sequence number that a sender uses next.
 internal fn Options.after(self, sequence: Int) -> Int {
   if sequence == @modulus - 1 { 0 } else { sequence + 1 }
+}
+
+// Whether a step within the limits leads from one sequence number to another.
+internal spec fn Options.is_step(self, from: Int, step: Int, to: Int) -> Bool {
+  -@max_behind <= step <= @max_ahead and (from + step).floor_mod(@modulus) == to
 }
