@@ -120,3 +120,40 @@ internal fn Counts.close_losses(edit self, length: Int) {
     @max_burst = max(@max_burst, length)
   }
 }
+
+// Whether each number is counted in just one way, and so is each loss.
+internal spec fn Counts.numbers_add_up(self) -> Bool {
+  @expected == @received + @pending + @lost
+    and @lost == @single_losses + @burst_losses + @open_losses
+}
+
+// Whether each message is counted in just one way too.
+internal spec fn Counts.adds_up(self) -> Bool {
+  @numbers_add_up() and @arrivals == @received + @duplicates + @too_late + @strays + @held
+}
+
+// Whether all that has happened since before is that some pending numbers were lost.
+internal spec fn Counts.only_lost_since(self, before: Counts) -> Bool {
+  @lost >= before.lost
+    and (@numbers_add_up() or not before.numbers_add_up())
+    and self == Counts {
+      ..before,
+      pending: @pending,
+      lost: @lost,
+      single_losses: @single_losses,
+      bursts: @bursts,
+      burst_losses: @burst_losses,
+      max_burst: @max_burst,
+      open_losses: @open_losses,
+    }
+}
+
+// Whether the fields that a Meter counts for itself, and a Run doesn't, are as they were.
+internal spec fn Counts.has_same_arrivals(self, before: Counts) -> Bool {
+  @arrivals == before.arrivals
+    and @duplicates == before.duplicates
+    and @too_late == before.too_late
+    and @strays == before.strays
+    and @held == before.held
+    and @restarts == before.restarts
+}

@@ -35,6 +35,11 @@ pub type Meter {
   reported: Counts = Counts {},
   recent: Counts = Counts {},
 }
+  claim @reported.adds_up() and @recent.adds_up() and @sender.is_valid()
+  // The counts are of what's really in the window.
+  claim @reported.pending + @recent.pending == @sender.hole_count()
+  claim @reported.open_losses + @recent.open_losses == @sender.open_losses()
+  claim @reported.held + @recent.held == @sender.held_count()
 
 pub fn Meter.new(settings: Options = Options {}) -> Meter fails InvalidOptions {
   if settings.problem() is some(problem) { fail problem }
@@ -53,7 +58,11 @@ pub fn Meter.record(edit self, sequence: Int, sent: Duration, arrived: Duration)
 }
 
 // Returns the counts since the meter was made, without affecting the next report.
-pub fn Meter.totals(self) -> Counts { @reported.plus(@recent) }
+pub fn Meter.totals(self) -> Counts {
+  claim result.adds_up() and result.pending == @sender.hole_count()
+
+  @reported.plus(@recent)
+}
 
 // Returns the totals and what has changed since the last report. The next change starts here.
 pub fn Meter.report(edit self) -> Report {

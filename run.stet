@@ -17,9 +17,9 @@ pub type Outcome =
 internal type Run {
   internal readonly lowest: Int,
   internal readonly highest: Int,
-  window: Window,
+  internal readonly window: Window,
   // How many holes have left the window since a received number last did.
-  open_losses: Size = 0,
+  internal readonly open_losses: Size = 0,
 }
 
 internal fn Run.start(number: Int, window_size: Size, edit counts: Counts) -> Run {
@@ -29,6 +29,28 @@ internal fn Run.start(number: Int, window_size: Size, edit counts: Counts) -> Ru
 }
 
 internal fn Run.record(edit self, number: Int, edit counts: Counts) -> Outcome {
+  proved require @is_valid()
+  claim @is_valid() and @is_in_step(counts, old self, old counts)
+  claim counts.has_same_arrivals(old counts)
+  claim (old self).is_outcome(number, result)
+  claim if result is :duplicate(_) | :too_late(_) {
+    identical(self, old self) and counts == old counts
+  } else {
+    counts.received == old counts.received + 1
+      and @lowest == min(old @lowest, number)
+      and @highest == max(old @highest, number)
+  }
+
+  claim counts.reordered == old counts.reordered + Int(result is :reordered(_))
+  claim if result is not :in_order(_) { counts.lost == old counts.lost }
+  claim every other: Int {
+    @is_pending(other)
+      == (other != number
+        and @is_in_window(other)
+        and @is_in_range(other)
+        and ((old self).is_pending(other) or not (old self).is_in_range(other)))
+  }
+
   if number > @highest {
     @advance_to(number, edit counts)
     return :in_order(number)
@@ -45,13 +67,45 @@ internal fn Run.record(edit self, number: Int, edit counts: Counts) -> Outcome {
 
 // Settles the remaining holes as lost. The highest number leaves last, which ends the last burst.
 internal fn Run.finish(take self, edit counts: Counts) {
-  for _ in 0..@window.size { @slide(false, edit counts) }
+  proved require @is_valid()
+  claim counts.only_lost_since(old counts)
+  claim counts.pending == old counts.pending - (old self).window.hole_count()
+  claim counts.open_losses == old counts.open_losses - old @open_losses
+
+  for done in 0..@window.size {
+    invariant @is_in_step(counts, old self, old counts) and counts.only_lost_since(old counts)
+    invariant every behind in 0..=done { not @window.is_hole(behind) }
+    invariant done < @window.size or @open_losses == 0
+
+    @slide(false, edit counts)
+  }
 }
 
 fn Run.advance_to(edit self, number: Int, edit counts: Counts) {
+  proved require @is_valid() and number > @highest
+  claim @is_valid() and @is_in_step(counts, old self, old counts)
+  claim counts.has_same_arrivals(old counts) and counts.reordered == old counts.reordered
+  claim counts.received == old counts.received + 1
+  claim @highest == number and @lowest == old @lowest
+  claim every other: Int {
+    @is_pending(other)
+      == (@is_in_window(other) and (old @highest < other < number or (old self).is_pending(other)))
+  }
+
   skipped = number - @highest - 1
   counts.add_pending(skipped + 1)
-  for _ in 0..min(skipped, @window.size) { @slide(true, edit counts) }
+  spec opened = counts
+  for done in 0..min(skipped, @window.size) {
+    invariant counts.only_lost_since(opened) and @window.size == old @window.size
+    invariant counts.pending - @window.hole_count()
+      == opened.pending - (old self).window.hole_count() - done
+    invariant counts.open_losses - @open_losses == opened.open_losses - old @open_losses
+    invariant every behind in 0..@window.size {
+      @window.is_hole(behind) == (behind < done or (old self).window.is_hole(behind - done))
+    }
+
+    @slide(true, edit counts)
+  }
 
   // By now the window is all holes, so sliding in more would leave it as it is.
   if skipped > @window.size { @lose(skipped - @window.size, edit counts) }
@@ -76,7 +130,59 @@ fn Run.lose(edit self, count: Size, edit counts: Counts) {
 
 // The first message to arrive may have overtaken others, so the range can grow at its low end too.
 fn Run.extend_down_to(edit self, number: Int, edit counts: Counts) {
-  for missing in number..@lowest { @window.set_hole(@highest - missing, true) }
+  proved require @is_valid() and @is_in_window(number) and number < @lowest
+
+  for missing in number..@lowest {
+    invariant @window.size == old @window.size
+    invariant @window.hole_count() == (old self).window.hole_count() + missing - number
+    invariant every other: Int {
+      @is_pending(other) == (number <= other < missing or (old self).is_pending(other))
+    }
+
+    @window.set_hole(@highest - missing, true)
+  }
+
   counts.add_pending(@lowest - number)
   @lowest = number
+}
+
+// The claims are written in terms of these definitions.
+
+internal spec fn Run.is_in_range(self, number: Int) -> Bool { @lowest <= number <= @highest }
+
+internal spec fn Run.is_in_window(self, number: Int) -> Bool {
+  @highest - @window.size < number <= @highest
+}
+
+internal spec fn Run.is_pending(self, number: Int) -> Bool {
+  @is_in_window(number) and @window.is_hole(@highest - number)
+}
+
+internal spec fn Run.range_size(self) -> Int { @highest - @lowest + 1 }
+
+// Both ends of the range have arrived, so every hole is between them.
+internal spec fn Run.is_valid(self) -> Bool {
+  @lowest <= @highest and every behind in 0..@window.size {
+    if @window.is_hole(behind) { 0 < behind < @highest - @lowest }
+  }
+}
+
+internal spec fn Run.is_outcome(self, number: Int, outcome: Outcome) -> Bool {
+  match outcome {
+    :in_order(n) => n == number and n > @highest
+    :reordered(n) => n == number and @is_in_window(n) and (@is_pending(n) or n < @lowest)
+    :duplicate(n) => n == number and @is_in_window(n) and @is_in_range(n) and not @is_pending(n)
+    :too_late(n) => n == number and n <= @highest - @window.size
+    :held | :restarted(_) => false
+  }
+}
+
+// Whether the counts have changed by just as much as the run has.
+spec fn Run.is_in_step(self, counts: Counts, before: Run, counted: Counts) -> Bool {
+  @window.size == before.window.size
+    and counts.expected - counted.expected == @range_size() - before.range_size()
+    and counts.pending - counted.pending == @window.hole_count() - before.window.hole_count()
+    and counts.open_losses - counted.open_losses == @open_losses - before.open_losses
+    and counts.lost >= counted.lost
+    and (counts.numbers_add_up() or not counted.numbers_add_up())
 }
