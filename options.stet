@@ -1,4 +1,4 @@
-// A meter's settings, and how they turn a wrapping sequence number into a distance.
+// A meter's settings, and how they extend a wrapping sequence number.
 
 // A jump adds less than one modulus to the counts, so with this limit they take billions of the
 // largest jumps to overflow.
@@ -49,27 +49,48 @@ internal fn Options.problem(self) -> InvalidOptions? {
   none
 }
 
-// Returns how far sequence is ahead of highest, which is negative if it's behind, or none for a
-// huge jump. Both are numbers as they were sent.
-internal fn Options.offset(self, highest: Int, sequence: Int) -> Int? {
-  require @problem() is none, 0 <= highest < @modulus, 0 <= sequence < @modulus
-  claim if result is some(step) { @is_step(highest, step, sequence) }
-  claim every step: Int {
-    if @is_step(highest, step, sequence) { result == step }
+// Returns the extended number that sequence stands for, in a run that has reached the extended
+// number highest, or none for a huge jump.
+internal fn Options.extend(self, highest: Int, sequence: Int) -> Int? {
+  require @problem() is none, 0 <= sequence < @modulus
+  claim if result is some(number) { @can_mean(highest, sequence, number) }
+  claim every number: Int {
+    if @can_mean(highest, sequence, number) { result == number }
   }
 
-  ahead = if sequence >= highest { sequence - highest } else { sequence - highest + @modulus }
-  if ahead <= @max_ahead { return ahead }
-  if @modulus - ahead <= @max_behind { return ahead - @modulus }
+  ahead = (sequence - highest).floor_mod(@modulus)
+  if ahead <= @max_ahead { return highest + ahead }
+  if @modulus - ahead <= @max_behind { return highest + ahead - @modulus }
   none
 }
 
 // Returns the sequence number that a sender uses next.
 internal fn Options.after(self, sequence: Int) -> Int {
+  require 0 <= sequence < @modulus
+  claim @is_sent_as(sequence + 1, result)
+
   if sequence == @modulus - 1 { 0 } else { sequence + 1 }
 }
 
-// Whether a step within the limits leads from one sequence number to another.
-internal spec fn Options.is_step(self, from: Int, step: Int, to: Int) -> Bool {
-  -@max_behind <= step <= @max_ahead and (from + step).floor_mod(@modulus) == to
+// Whether an extended number wraps to this sequence number.
+internal spec fn Options.is_sent_as(self, number: Int, sequence: Int) -> Bool {
+  @wrapped(number) == sequence
+}
+
+spec fn Options.wrapped(self, number: Int) -> Int {
+  opaque
+  if @modulus > 0 { number.floor_mod(@modulus) } else { 0 }
+}
+
+// Whether sequence could stand for number, in a run that has reached highest.
+internal spec fn Options.can_mean(self, highest: Int, sequence: Int, number: Int) -> Bool {
+  highest - @max_behind <= number <= highest + @max_ahead and @is_sent_as(number, sequence)
+}
+
+// If a number is sent like the one after a jump, the number before it is sent like the jump.
+internal proof fn steps_back_together(options: Options, number: Int, jump: Int, sequence: Int) {
+  require 0 <= jump < options.modulus
+  claim if options.is_sent_as(number, sequence) and options.is_sent_as(jump + 1, sequence) {
+    options.is_sent_as(number - 1, jump)
+  }
 }

@@ -32,24 +32,7 @@ internal fn Run.record(edit self, number: Int, edit counts: Counts) -> Outcome {
   proved require @is_valid()
   claim @is_valid() and @is_in_step(counts, old self, old counts)
   claim counts.has_same_arrivals(old counts)
-  claim (old self).is_outcome(number, result)
-  claim if result is :duplicate(_) | :too_late(_) {
-    identical(self, old self) and counts == old counts
-  } else {
-    counts.received == old counts.received + 1
-      and @lowest == min(old @lowest, number)
-      and @highest == max(old @highest, number)
-  }
-
-  claim counts.reordered == old counts.reordered + Int(result is :reordered(_))
-  claim if result is not :in_order(_) { counts.lost == old counts.lost }
-  claim every other: Int {
-    @is_pending(other)
-      == (other != number
-        and @is_in_window(other)
-        and @is_in_range(other)
-        and ((old self).is_pending(other) or not (old self).is_in_range(other)))
-  }
+  claim @has_recorded(number, result, counts, old self, old counts)
 
   if number > @highest {
     @advance_to(number, edit counts)
@@ -167,7 +150,7 @@ internal spec fn Run.is_valid(self) -> Bool {
   }
 }
 
-internal spec fn Run.is_outcome(self, number: Int, outcome: Outcome) -> Bool {
+spec fn Run.is_outcome(self, number: Int, outcome: Outcome) -> Bool {
   match outcome {
     :in_order(n) => n == number and n > @highest
     :reordered(n) => n == number and @is_in_window(n) and (@is_pending(n) or n < @lowest)
@@ -175,6 +158,30 @@ internal spec fn Run.is_outcome(self, number: Int, outcome: Outcome) -> Bool {
     :too_late(n) => n == number and n <= @highest - @window.size
     :held | :restarted(_) => false
   }
+}
+
+// Whether this run and its counts are what the arrival of number should make of the earlier ones.
+internal spec fn Run.has_recorded(
+  self,
+  number: Int,
+  outcome: Outcome,
+  counts: Counts,
+  before: Run,
+  counted: Counts,
+) -> Bool {
+  is_received = outcome is :in_order(_) | :reordered(_)
+  before.is_outcome(number, outcome)
+    and @highest == max(before.highest, number)
+    and @lowest == (if is_received { min(before.lowest, number) } else { before.lowest })
+    and counts.expected == counted.expected + @range_size() - before.range_size()
+    and counts.received == counted.received + Int(is_received)
+    and counts.reordered == counted.reordered + Int(outcome is :reordered(_))
+    and (outcome is :in_order(_) or counts.lost == counted.lost)
+    and every other: Int {
+      was_missing = before.is_pending(other) or not before.is_in_range(other)
+      @is_pending(other)
+        == (was_missing and other != number and @is_in_range(other) and @is_in_window(other))
+    }
 }
 
 // Whether the counts have changed by just as much as the run has.

@@ -2,7 +2,7 @@
 
 import ./counts { Counts }
 import ./jitter { Jitter }
-import ./options { Options }
+import ./options { Options, steps_back_together }
 import ./run { Outcome, Run }
 
 // A huge jump that's waiting to be confirmed.
@@ -10,7 +10,7 @@ type Jump { sequence: Int, transit: Duration }
 
 internal type Stream {
   internal readonly options: Options,
-  current: Run? = none,
+  internal readonly current: Run? = none,
   jump: Jump? = none,
   internal readonly jitter: Jitter = Jitter.new(),
 } where options.problem() is none
@@ -28,8 +28,55 @@ internal fn Stream.record(
   edit counts: Counts,
 ) -> Outcome {
   require 0 <= sequence < @options.modulus
-  proved require @is_valid()
+  proved require @is_valid() and counts.adds_up()
   claim @is_valid() and @is_in_step(counts, old self, old counts)
+
+  // A huge jump is held, and only the number after it makes it a restart.
+  claim (result is :restarted(_)) == (old self).is_confirmed_by(sequence)
+  claim counts.restarts == old counts.restarts + Int(result is :restarted(_))
+  claim every held: Int {
+    @holds(held)
+      == (held == sequence and (old self).is_huge_jump(sequence) and result is not :restarted(_))
+  }
+
+  // What a huge jump skips is never counted, whether or not it's confirmed.
+  claim if @holds(sequence) {
+    identical(@current, old @current)
+      and counts.expected == old counts.expected
+      and counts.lost == old counts.lost
+  }
+
+  claim if result is :restarted(_) {
+    counts.expected == old counts.expected + 2
+      and counts.received == old counts.received + 2
+      and counts.lost == old counts.lost + (old self).hole_count()
+  }
+
+  // Any other arrival goes to the run, under the number that it stands for.
+  claim if old @current is some(before) and result is not :restarted(_) {
+    @current is some(after) and every number: Int {
+      if @options.can_mean(before.highest, sequence, number) {
+        after.has_recorded(number, result, counts, before, old counts)
+      }
+    }
+  }
+
+  // A late arrival inside the window always fills its hole.
+  claim if old @current is some(before) {
+    every number: Int {
+      if before.is_pending(number) and @options.is_sent_as(number, sequence) {
+        result is :reordered(filled)
+          and filled == number
+          and counts.reordered == old counts.reordered + 1
+          and @current is some(after)
+          and not after.is_pending(number)
+      }
+    }
+  }
+
+  prove every number: Int { not @takes_for_confirmation(number, sequence) } by {
+    window_never_confirms(self, sequence, number)
+  }
 
   outcome = @place(sequence, transit, edit counts)
   counts.arrivals += 1
@@ -68,13 +115,12 @@ fn Stream.place(edit self, sequence: Int, transit: Duration, edit counts: Counts
     return :in_order(sequence)
   }
 
-  highest = current.highest
-  offset = @options.offset(highest.floor_mod(@options.modulus), sequence) else {
+  number = @options.extend(current.highest, sequence) else {
     @jump = Jump { sequence, transit }
     return :held
   }
 
-  current.record(highest + offset, edit counts)
+  current.record(number, edit counts)
 }
 
 // Begins a new run with the jump and the number that confirmed it.
@@ -88,6 +134,10 @@ fn Stream.restart_at(edit self, jump: Jump, edit counts: Counts) -> Outcome {
   @finish_run(edit counts)
   var next = Run.start(jump.sequence, @options.window, edit counts)
   _ = next.record(jump.sequence + 1, edit counts)
+  prove next.window.hole_count() == 0 by {
+    prove every behind in 0..next.window.size { not next.window.is_hole(behind) }
+  }
+
   @current = next
   :restarted(jump.sequence + 1)
 }
@@ -109,10 +159,30 @@ fn Stream.finish_run(edit self, edit counts: Counts) {
 
 internal spec fn Stream.is_valid(self) -> Bool {
   if @current is some(run) {
-    run.is_valid() and run.window.size == @options.window
+    run.is_valid()
+      and run.highest >= 0
+      and run.window.size == @options.window
+      and (if @jump is some(jump) {
+        0 <= jump.sequence < @options.modulus and @is_huge_jump(jump.sequence)
+      } else {
+        true
+      })
   } else {
     @jump is none
   }
+}
+
+spec fn Stream.is_huge_jump(self, sequence: Int) -> Bool {
+  @current is some(run)
+    and every number: Int { not @options.can_mean(run.highest, sequence, number) }
+}
+
+internal spec fn Stream.holds(self, sequence: Int) -> Bool {
+  @jump is some(jump) and jump.sequence == sequence
+}
+
+internal spec fn Stream.is_confirmed_by(self, sequence: Int) -> Bool {
+  @jump is some(jump) and @options.is_sent_as(jump.sequence + 1, sequence)
 }
 
 internal spec fn Stream.hole_count(self) -> Int {
@@ -133,4 +203,23 @@ spec fn Stream.is_in_step(self, counts: Counts, before: Stream, counted: Counts)
     and counts.held - counted.held == @held_count() - before.held_count()
     and counts.lost >= counted.lost
     and (counts.adds_up() or not counted.adds_up())
+}
+
+// Whether a number in the window, arriving as sequence, would be mistaken for a restart.
+spec fn Stream.takes_for_confirmation(self, number: Int, sequence: Int) -> Bool {
+  @current is some(run)
+    and run.is_in_window(number)
+    and @options.is_sent_as(number, sequence)
+    and @is_confirmed_by(sequence)
+}
+
+// It can't be, since the jump would be at most a window behind, and so wouldn't be huge.
+proof fn window_never_confirms(stream: Stream, sequence: Int, number: Int) {
+  require stream.is_valid()
+  claim not stream.takes_for_confirmation(number, sequence)
+
+  if stream.current is some(run) and run.is_in_window(number) and stream.jump is some(jump) {
+    steps_back_together(stream.options, number, jump.sequence, sequence)
+    prove not stream.options.can_mean(run.highest, jump.sequence, number - 1)
+  }
 }
