@@ -157,3 +157,23 @@ internal spec fn Counts.has_same_arrivals(self, before: Counts) -> Bool {
     and @held == before.held
     and @restarts == before.restarts
 }
+
+// Whether change is what takes each of the earlier totals to this one.
+internal spec fn Counts.has_changed_by(self, change: Counts, earlier: Counts) -> Bool {
+  change.expected == @expected - earlier.expected
+    and change.received == @received - earlier.received
+    and change.pending == @pending - earlier.pending
+    and change.lost == @lost - earlier.lost
+    and change.arrivals == @arrivals - earlier.arrivals
+    and change.duplicates == @duplicates - earlier.duplicates
+    and change.too_late == @too_late - earlier.too_late
+    and change.strays == @strays - earlier.strays
+    and change.held == @held - earlier.held
+    and change.restarts == @restarts - earlier.restarts
+    and change.reordered == @reordered - earlier.reordered
+    and change.displacement_sum == @displacement_sum - earlier.displacement_sum
+    and change.single_losses == @single_losses - earlier.single_losses
+    and change.bursts == @bursts - earlier.bursts
+    and change.burst_losses == @burst_losses - earlier.burst_losses
+    and change.open_losses == @open_losses - earlier.open_losses
+}

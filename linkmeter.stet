@@ -42,6 +42,11 @@ pub type Meter {
   claim @reported.held + @recent.held == @sender.held_count()
 
 pub fn Meter.new(settings: Options = Options {}) -> Meter fails InvalidOptions {
+  claim fails == (settings.problem() is not none)
+  claim if succeeds {
+    result.sender.options == settings and result.totals() == Counts {}
+  }
+
   if settings.problem() is some(problem) { fail problem }
   Meter { sender: Stream.new(settings) }
 }
@@ -52,6 +57,23 @@ pub fn Meter.new(settings: Options = Options {}) -> Meter fails InvalidOptions {
 // and the two origins can differ.
 pub fn Meter.record(edit self, sequence: Int, sent: Duration, arrived: Duration) -> Outcome
     fails SequenceOutOfRange {
+  claim fails == not (0 <= sequence < @sender.options.modulus)
+  claim if fails { identical(self, old self) } else { @recent.arrivals == old @recent.arrivals + 1 }
+  claim @reported == old @reported and @totals().lost >= (old self).totals().lost
+
+  // Stream.record has the rules in full.
+  claim if succeeds {
+    (result is :restarted(_)) == (old @sender).is_confirmed_by(sequence)
+  }
+
+  claim if succeeds and old @sender.current is some(before) {
+    every number: Int {
+      if before.is_pending(number) and @sender.options.is_sent_as(number, sequence) {
+        result == :reordered(number)
+      }
+    }
+  }
+
   modulus = @sender.options.modulus
   if not (0 <= sequence < modulus) { fail SequenceOutOfRange { sequence, modulus } }
   @sender.record(sequence, arrived - sent, edit @recent)
@@ -66,6 +88,11 @@ pub fn Meter.totals(self) -> Counts {
 
 // Returns the totals and what has changed since the last report. The next change starts here.
 pub fn Meter.report(edit self) -> Report {
+  claim result.total.adds_up() and result.change.adds_up()
+  claim result.total == (old self).totals() and @reported == result.total and @recent == Counts {}
+  claim result.total.has_changed_by(result.change, old @reported)
+  claim identical(@sender, old @sender)
+
   @reported = @totals()
   change = replace(edit @recent, Counts {})
   Report { total: @reported, change, jitter: @sender.jitter.estimate() }
@@ -74,6 +101,12 @@ pub fn Meter.report(edit self) -> Report {
 // Returns the last report of a stream that has ended. No hole can be filled now, so all are lost,
 // and a jump that's held is a stray.
 pub fn Meter.finish(take self) -> Report {
+  claim result.total.adds_up() and result.total.has_changed_by(result.change, old @reported)
+  claim result.total.pending == 0 and result.total.held == 0 and result.total.open_losses == 0
+  claim if (old self).totals() returns before {
+    result.total.received == before.received and result.total.lost == before.lost + before.pending
+  }
+
   @sender.finish(edit @recent)
   @report()
 }

@@ -31,6 +31,17 @@ internal fn Stream.record(
   proved require @is_valid() and counts.adds_up()
   claim @is_valid() and @is_in_step(counts, old self, old counts)
 
+  claim counts.arrivals == old counts.arrivals + 1
+
+  // The first arrival is the whole range.
+  claim if old @current is none {
+    @current is some(run)
+      and run.lowest == sequence
+      and run.highest == sequence
+      and counts.expected == old counts.expected + 1
+      and counts.received == old counts.received + 1
+  }
+
   // A huge jump is held, and only the number after it makes it a restart.
   claim (result is :restarted(_)) == (old self).is_confirmed_by(sequence)
   claim counts.restarts == old counts.restarts + Int(result is :restarted(_))
@@ -43,11 +54,15 @@ internal fn Stream.record(
   claim if @holds(sequence) {
     identical(@current, old @current)
       and counts.expected == old counts.expected
+      and counts.received == old counts.received
       and counts.lost == old counts.lost
   }
 
   claim if result is :restarted(_) {
-    counts.expected == old counts.expected + 2
+    @current is some(run)
+      and run.range_size() == 2
+      and @options.is_sent_as(run.highest, sequence)
+      and counts.expected == old counts.expected + 2
       and counts.received == old counts.received + 2
       and counts.lost == old counts.lost + (old self).hole_count()
   }
@@ -96,6 +111,7 @@ internal fn Stream.record(
 internal fn Stream.finish(edit self, edit counts: Counts) {
   proved require @is_valid()
   claim @current is none and @jump is none and @is_in_step(counts, old self, old counts)
+  claim counts.expected == old counts.expected and counts.received == old counts.received
 
   @reject_jump(edit counts)
   @finish_run(edit counts)
