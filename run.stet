@@ -12,8 +12,8 @@ pub type Outcome =
   | held            // It's a huge jump, and the next arrival decides what it was.
   | restarted(Int)  // It confirmed a restart. The new run begins with the number before it.
 
-// The observed range is lowest..=highest. The window's top bit is for highest, and it has no holes
-// below lowest.
+// The observed range is lowest..=highest. The window ends at highest, and has no holes below
+// lowest.
 internal type Run {
   internal readonly lowest: Int,
   internal readonly highest: Int,
@@ -58,7 +58,6 @@ internal fn Run.finish(take self, edit counts: Counts) {
   for done in 0..@window.size {
     invariant @is_in_step(counts, old self, old counts) and counts.only_lost_since(old counts)
     invariant every behind in 0..=done { not @window.is_hole(behind) }
-    invariant done < @window.size or @open_losses == 0
 
     @slide(false, edit counts)
   }
@@ -114,12 +113,19 @@ fn Run.lose(edit self, count: Size, edit counts: Counts) {
 // The first message to arrive may have overtaken others, so the range can grow at its low end too.
 fn Run.extend_down_to(edit self, number: Int, edit counts: Counts) {
   proved require @is_valid() and @is_in_window(number) and number < @lowest
+  claim @highest == old @highest and @lowest == number and @is_in_step(counts, old self, old counts)
+  claim counts == Counts { ..old counts, expected: counts.expected, pending: counts.pending }
+  claim every behind in 0..@window.size {
+    @window.is_hole(behind)
+      == (number <= @highest - behind < old @lowest or (old self).window.is_hole(behind))
+  }
 
   for missing in number..@lowest {
     invariant @window.size == old @window.size
     invariant @window.hole_count() == (old self).window.hole_count() + missing - number
-    invariant every other: Int {
-      @is_pending(other) == (number <= other < missing or (old self).is_pending(other))
+    invariant every behind in 0..@window.size {
+      @window.is_hole(behind)
+        == (number <= @highest - behind < missing or (old self).window.is_hole(behind))
     }
 
     @window.set_hole(@highest - missing, true)

@@ -30,7 +30,6 @@ internal fn Stream.record(
   require 0 <= sequence < @options.modulus
   proved require @is_valid() and counts.adds_up()
   claim @is_valid() and @is_in_step(counts, old self, old counts)
-
   claim counts.arrivals == old counts.arrivals + 1
 
   // The first arrival is the whole range.
@@ -150,10 +149,6 @@ fn Stream.restart_at(edit self, jump: Jump, edit counts: Counts) -> Outcome {
   @finish_run(edit counts)
   var next = Run.start(jump.sequence, @options.window, edit counts)
   _ = next.record(jump.sequence + 1, edit counts)
-  prove next.window.hole_count() == 0 by {
-    prove every behind in 0..next.window.size { not next.window.is_hole(behind) }
-  }
-
   @current = next
   :restarted(jump.sequence + 1)
 }
@@ -236,6 +231,5 @@ proof fn window_never_confirms(stream: Stream, sequence: Int, number: Int) {
 
   if stream.current is some(run) and run.is_in_window(number) and stream.jump is some(jump) {
     steps_back_together(stream.options, number, jump.sequence, sequence)
-    prove not stream.options.can_mean(run.highest, jump.sequence, number - 1)
   }
 }
