@@ -31,3 +31,9 @@ test "it behaves like a list that's shifted" (steps: List<Step>) {
     expect List.filled_by(5, behind => window.is_hole(behind)) == model
   }
 }
+
+test "its memory stays at a bit for each number, however far it slides" {
+  var window = Window.new(128)
+  for _ in 0..100_000 { _ = window.slide(true) }
+  expect window.holes.key().size == 2
+}
