@@ -2,7 +2,8 @@
 
 ## Open questions about the spec
 - **How soon must a restart be confirmed?** We take it to be by the very next arrival, apart from repeats of the jump itself. Otherwise two strays that came hours apart could add up to a restart.
-- **What is a huge jump?** The spec gives no size. The defaults are RFC 3550's, more than 3,000 ahead or 100 behind, and both are options. So an outage of 3,000 messages or more reads as a restart and not as loss, and two consecutive numbers that are both over 100 late read as a restart too.
+- **What is a huge jump?** The spec gives no size. The defaults are RFC 3550's, more than 3,000 ahead or 100 behind, and both are options. So an outage of 3,000 messages or more reads as a restart and not as loss.
+- **Should send times help to judge a restart?** The spec only speaks of numbers, so they don't. Two consecutive stale messages from beyond `max_behind` therefore read as a restart, and the step back up to the live numbers can then count as loss. A sender that restarts less than `max_behind` below its highest number isn't noticed.
 - **What about a message that comes after its hole has left the window?** The meter can no longer tell it from a duplicate. We count it as too late, and its number stays lost.
 
 ## Rules that must always hold
@@ -19,3 +20,5 @@
 - A restart settles the old run's pending holes as lost. A straggler from that run is then judged against the new one, and is usually a stray.
 - A repeat of a held jump is a duplicate, and neither confirms nor rejects it.
 - Jitter is taken over received messages only, in the order that they arrive. The estimate carries over a restart, but the step in the sender's clock is left out.
+- The range can grow downward: a message inside the window that's below the first one received counts as reordered, and the numbers between become pending.
+- Extended numbers start again at a restart, from the jump's sequence number.
