@@ -1,7 +1,16 @@
 import linkmeter { Counts, Meter, Options, SequenceOutOfRange }
 import ./helpers { deliver, meter_after, small }
 
+expect Options {} == Options { modulus: 65_536, window: 64, max_behind: 100, max_ahead: 3_000 }
 expect Meter.new(Options { window: 0 }) fails :no_window
+
+test "a meter that's given no options tracks 64 numbers" {
+  var meter = Meter.new()
+  _ = deliver(edit meter, 0)
+  _ = deliver(edit meter, 65)
+  expect deliver(edit meter, 1) == :too_late(1)
+  expect deliver(edit meter, 2) == :reordered(2)
+}
 
 test "a meter that has seen nothing has no rates" {
   totals = Meter.new().totals()
@@ -22,6 +31,16 @@ test "a hole is pending until it leaves the window" {
   _ = deliver(edit meter, 5)
   expect meter.totals() is Counts { expected: 6, received: 5, pending: 0, lost: 1, .. }
   expect meter.totals().loss_rate() == 1.0 / 6.0
+}
+
+test "the loss rate leaves out the holes that are still pending" {
+  var meter = meter_after([0, 7])
+  expect meter.totals() is Counts { received: 2, pending: 3, lost: 3, .. }
+  expect meter.report().total.loss_rate() == 3.0 / 5.0
+
+  // This change only settles those holes, and expects nothing new.
+  last = meter.finish()
+  expect last.total.loss_rate() == 6.0 / 8.0 and last.change.loss_rate() == 1.0
 }
 
 test "a late arrival at the window's edge fills its hole, and only once" {
@@ -61,4 +80,10 @@ test "a number that the sender can't have sent is refused, and changes nothing" 
   before = meter.totals()
   expect deliver(edit meter, sequence) fails SequenceOutOfRange { .. }
   expect meter.totals() == before
+}
+
+test "a refusal names the number and the range" {
+  var meter = meter_after([])
+  message = "{deliver(edit meter, 300)}" catch e { "{e}" }
+  expect message == "sequence number 300 isn't from 0 to 255"
 }

@@ -36,6 +36,27 @@ test "a restart's new clock isn't jitter, but the change between its first two m
   expect jitter_of([(0, 30ms), (100, 1h), (101, 1h + 16ms)]) == 1ms
 }
 
+test "the estimate carries over a restart" {
+  expect jitter_of([(0, 30ms), (1, 286ms)]) == 16ms
+  expect jitter_of([(0, 30ms), (1, 286ms), (100, 1h), (101, 1h)]) == 15ms
+}
+
+test "a repeat of a held jump doesn't replace its times" {
+  expect jitter_of([(0, 30ms), (100, 1h), (100, 1h + 9s), (101, 1h + 16ms)]) == 1ms
+}
+
+test "a jump that takes a stray's place brings its own times" {
+  expect jitter_of([(0, 30ms), (100, 9s), (150, 1h), (151, 1h + 16ms)]) == 1ms
+}
+
+test "the estimate outlasts a report, and the last report has it too" {
+  var meter = Meter.new(small)
+  send(edit meter, [(0, 30ms), (1, 286ms)])
+  expect meter.report().jitter == 16ms
+  expect meter.report().jitter == 16ms
+  expect meter.finish().jitter == 16ms
+}
+
 test "a report has the peak since the last one" {
   var meter = Meter.new(small)
   send(edit meter, [(0, 30ms), (1, 286ms)])
