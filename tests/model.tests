@@ -1,16 +1,18 @@
 // Compares the meter with a model that remembers every number, and counts them all again for each
 // report. The model calls none of the meter's code.
 
-import linkmeter { Counts, Meter, Options, Outcome }
+import linkmeter { Counts, Meter, Options, Outcome, Report }
 import random
 
 type Fate = received | pending | lost
 
+data Message { number: Int, transit: Duration }
+
 type Model {
   options: Options,
-  // The numbers that were received in each run.
-  runs: List<List<Int>> = [],
-  held: Int? = none,
+  // The messages that were received in each run, under their extended numbers.
+  runs: List<List<Message>> = [],
+  held: Message? = none,
   outcomes: List<Outcome> = [],
   displacements: List<Int> = [],
   strays: Int = 0,
@@ -20,41 +22,42 @@ type Model {
 fn highest_of(numbers: [Int]) -> Int { numbers.max() else panic("a run is never empty") }
 fn lowest_of(numbers: [Int]) -> Int { numbers.min() else panic("a run is never empty") }
 
-fn Model.record(edit self, sequence: Int) -> Outcome {
-  outcome = @judge(sequence)
+fn Model.record(edit self, sequence: Int, transit: Duration) -> Outcome {
+  outcome = @judge(sequence, transit)
   @outcomes.push(outcome)
   outcome
 }
 
-fn Model.judge(edit self, sequence: Int) -> Outcome {
-  if @held == sequence { return :duplicate(sequence) }
+fn Model.judge(edit self, sequence: Int, transit: Duration) -> Outcome {
+  if @held?.number == sequence { return :duplicate(sequence) }
   if @held.take() is some(jump) {
-    if (jump + 1) % @options.modulus == sequence {
-      @runs.push([jump, jump + 1])
-      return :restarted(jump + 1)
+    if (jump.number + 1) % @options.modulus == sequence {
+      @runs.push([jump, Message { number: jump.number + 1, transit }])
+      return :restarted(jump.number + 1)
     }
 
     @strays += 1
   }
 
   if @runs.is_empty() {
-    @runs.push([sequence])
+    @runs.push([Message { number: sequence, transit }])
     return :in_order(sequence)
   }
 
   edit run = @runs[@runs.size - 1]
-  highest = highest_of(run)
+  numbers = run.map(message => message.number)
+  highest = highest_of(numbers)
   for number in highest - @options.max_behind..=highest + @options.max_ahead {
     if number.floor_mod(@options.modulus) != sequence { continue }
     if number <= highest - @options.window { return :too_late(number) }
-    if run.has(number) { return :duplicate(number) }
-    run.push(number)
+    if numbers.has(number) { return :duplicate(number) }
+    run.push(Message { number, transit })
     if number > highest { return :in_order(number) }
     @displacements.push(highest - number)
     return :reordered(number)
   }
 
-  @held = sequence
+  @held = Message { number: sequence, transit }
   :held
 }
 
@@ -63,9 +66,27 @@ fn Model.finish(edit self) {
   @is_finished = true
 }
 
-fn Model.totals(self) -> Counts {
+// Returns the estimate of jitter after each received message that followed another in its run. The
+// arithmetic is that of RFC 3550's appendix A.8, in microseconds.
+fn Model.estimates(self) -> List<Duration> {
+  var estimates = List<Duration>(), jitter = 0
+  for run in @runs {
+    for at in 1..run.size {
+      jitter += (run[at].transit - run[at - 1].transit).micros().abs() - ((jitter + 8) >> 4)
+      estimates.push(((jitter + 8) >> 4) * 1us)
+    }
+  }
+
+  estimates
+}
+
+// The lengths of the bursts are in the order that they ended.
+data Tally { fates: List<Fate>, single_losses: Int, bursts: List<Int>, open_losses: Int }
+
+fn Model.tally(self) -> Tally {
   var fates = List<Fate>(), stretches = List<Int>(), open_losses = 0
-  for at, run in @runs {
+  for at, messages in @runs {
+    run = messages.map(message => message.number)
     is_over = @is_finished or at < @runs.size - 1
     highest = highest_of(run)
     for number in lowest_of(run)..=highest {
@@ -76,7 +97,12 @@ fn Model.totals(self) -> Counts {
     }
   }
 
-  bursts = stretches.filter(length => length > 1)
+  single_losses = stretches.count(length => length == 1)
+  Tally { fates, single_losses, bursts: stretches.filter(length => length > 1), open_losses }
+}
+
+fn Model.totals(self) -> Counts {
+  Tally { fates, single_losses, bursts, open_losses } = @tally()
   Counts {
     expected: fates.size,
     received: fates.count(fate => fate == :received),
@@ -91,11 +117,12 @@ fn Model.totals(self) -> Counts {
     reordered: @displacements.size,
     displacement_sum: @displacements.sum(),
     max_displacement: @displacements.max() else 0,
-    single_losses: stretches.count(length => length == 1),
+    single_losses,
     bursts: bursts.size,
     burst_losses: bursts.sum(),
     max_burst: bursts.max() else 0,
     open_losses,
+    max_jitter: @estimates().max() else 0s,
   }
 }
 
@@ -121,37 +148,62 @@ fn sums(counts: Counts) -> List<Int> {
   ]
 }
 
+// Checks a report, given the model as it is now and as it was at the report before.
+fn check_report(report: Report, model: Model, earlier: Model) {
+  expect report.total == model.totals()
+  expect report.jitter == (model.estimates().last() else 0s)
+
+  change = report.change
+  before = sums(earlier.totals())
+  for at, total in sums(report.total) { expect sums(change)[at] == total - before[at] }
+  expect change.max_displacement == (model.displacements[earlier.displacements.size..].max() else 0)
+  expect change.max_burst == (model.tally().bursts[earlier.tally().bursts.size..].max() else 0)
+  expect change.max_jitter == (model.estimates()[earlier.estimates().size..].max() else 0s)
+
+  check_rates(report.total)
+  check_rates(change)
+}
+
+fn check_rates(counts: Counts) {
+  expect counts.loss_rate() == share(counts.lost, counts.expected - counts.pending)
+  expect counts.mean_burst() == share(counts.burst_losses, counts.bursts)
+  expect counts.mean_displacement() == share(counts.displacement_sum, counts.reordered)
+}
+
+fn share(part: Int, whole: Int) -> F64? {
+  if whole > 0 { F64(part) / F64(whole) } else { none }
+}
+
 // A message's number is given relative to the one before, so that most land near the window.
 type Nearby = Int where -8 <= it <= 8
 type Step = next | near(Nearby) | far(u8) | report
 
-fn compare(options: Options, steps: [Step]) {
-  var meter = Meter.new(options), model = Model { options }, sequence = 0, before = Counts {}
+// Each message gets its own times from seed. Either clock can step back, and so transit times can
+// be negative.
+fn compare(options: Options, steps: [Step], seed: Int) {
+  var meter = Meter.new(options), model = Model { options }, reported = Model { options }
+  var rng = random.new(seed), sequence = 0
   for step in steps {
     distance = match step {
       :next => 1
       :near(distance) => distance
       :far(distance) => Int(distance)
       :report => {
-        report = meter.report()
-        expect report.total == model.totals()
-        earlier = sums(before)
-        for at, total in sums(report.total) {
-          expect sums(report.change)[at] == total - earlier[at]
-        }
-
-        before = report.total
+        check_report(meter.report(), model, reported)
+        reported = model
         continue
       }
     }
 
     sequence = (sequence + distance).floor_mod(options.modulus)
-    expect meter.record(sequence, 0s, 0s) == model.record(sequence)
+    sent = rng.below(100_000) * 1us
+    arrived = rng.below(100_000) * 1us
+    expect meter.record(sequence, sent, arrived) == model.record(sequence, arrived - sent)
   }
 
   expect meter.totals() == model.totals()
   model.finish()
-  expect meter.finish().total == model.totals()
+  check_report(meter.finish(), model, reported)
 }
 
 type Few = Int where 0 <= it <= 6
@@ -162,22 +214,40 @@ test "it agrees with the model for any small options" (
   ahead: Few,
   spare: Few,
   steps: List<Step>,
+  seed: Int,
 ) {
   max_behind = window + 1 + behind
   max_ahead = 1 + 3 * ahead
   modulus = max_behind + max_ahead + 1 + spare
-  compare(Options { modulus, window: window + 1, max_behind, max_ahead }, steps)
+  compare(Options { modulus, window: window + 1, max_behind, max_ahead }, steps, seed)
 }
 
 test "it agrees with the model on every short stream" {
   options = Options { modulus: 10, window: 3, max_behind: 3, max_ahead: 4 }
   for digits in 0..10_000 {
-    compare(options, digits.zero_pad(5).bytes.map(digit => Step.far(digit - '0')))
+    compare(options, digits.zero_pad(5).bytes.map(digit => Step.far(digit - '0')), digits)
   }
 }
 
+// Many of the jumps here are confirmed, some after a repeat, and reports fall at every stage.
+test "it agrees with the model on a stream that often restarts" (seed: Int) {
+  var rng = random.new(seed), steps = List<Step>()
+  for _ in 0..100 {
+    steps.push(match rng.below(10) {
+      0 | 1 => :report
+      2 => :far(u8(rng.below(256)))
+      3 => :near(0)
+      4..=6 => :near(rng.below(11) - 4)
+      else => :next
+    })
+  }
+
+  compare(Options { modulus: 40, window: 5, max_behind: 7, max_ahead: 9 }, steps, seed)
+}
+
 test "it agrees with the model on a long stream, with a window of several words" {
-  var rng = random.new(each(1, 2, 3)), steps = List<Step>()
+  seed = each(1, 2, 3)
+  var rng = random.new(seed), steps = List<Step>()
   for _ in 0..1_500 {
     steps.push(match rng.below(100) {
       0 => :report
@@ -187,5 +257,5 @@ test "it agrees with the model on a long stream, with a window of several words"
     })
   }
 
-  compare(Options { modulus: 360, window: 130, max_behind: 140, max_ahead: 170 }, steps)
+  compare(Options { modulus: 360, window: 130, max_behind: 140, max_ahead: 170 }, steps, seed)
 }
