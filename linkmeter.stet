@@ -6,7 +6,7 @@ pub module
 import ./counts
 import ./options
 import ./run
-import ./stream { Stream }
+import ./stream { Arrival, Stream }
 
 pub type Counts = counts.Counts
 pub type InvalidOptions = options.InvalidOptions
@@ -44,7 +44,11 @@ pub type Meter {
 pub fn Meter.new(settings: Options = Options {}) -> Meter fails InvalidOptions {
   claim fails == (settings.problem() is not none)
   claim if succeeds {
-    result.sender.options == settings and result.totals() == Counts {}
+    result.sender.options == settings
+      and result.sender.current is none
+      and result.reported == Counts {}
+      and result.recent == Counts {}
+      and result.totals() == Counts {}
   }
 
   if settings.problem() is some(problem) { fail problem }
@@ -57,22 +61,19 @@ pub fn Meter.new(settings: Options = Options {}) -> Meter fails InvalidOptions {
 // and the two origins can differ.
 pub fn Meter.record(edit self, sequence: Int, sent: Duration, arrived: Duration) -> Outcome
     fails SequenceOutOfRange {
+  spec arrival = Arrival { sequence, before: old @sender, counted: old @recent }
   claim fails == not (0 <= sequence < @sender.options.modulus)
   claim if fails { identical(self, old self) } else { @recent.arrivals == old @recent.arrivals + 1 }
   claim @reported == old @reported and @totals().lost >= (old self).totals().lost
+  claim @sender.options == old @sender.options
 
-  // Stream.record has the rules in full.
-  claim if succeeds {
-    (result is :restarted(_)) == (old @sender).is_confirmed_by(sequence)
-  }
-
-  claim if succeeds and old @sender.current is some(before) {
-    every number: Int {
-      if before.is_pending(number) and @sender.options.is_sent_as(number, sequence) {
-        result == :reordered(number)
-      }
-    }
-  }
+  // rules.stet spells these out.
+  claim if succeeds { arrival.starts_range(result, @sender, @recent) }
+  claim if succeeds { arrival.waits_for_confirmation(result, @sender, @recent) }
+  claim if succeeds { arrival.ignores_skipped_numbers(result, @sender, @recent) }
+  claim if succeeds { arrival.follows_range(result, @sender, @recent) }
+  claim if succeeds { arrival.fills_its_hole(result, @sender, @recent) }
+  claim if succeeds { arrival.is_counted_as(result, @sender, @recent) }
 
   modulus = @sender.options.modulus
   if not (0 <= sequence < modulus) { fail SequenceOutOfRange { sequence, modulus } }

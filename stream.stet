@@ -1,5 +1,7 @@
 // Follows one sender: extends its numbers, watches for restarts and times its messages.
 
+part rules
+
 import ./counts { Counts }
 import ./jitter { Jitter }
 import ./options { Options, steps_back_together }
@@ -29,64 +31,15 @@ internal fn Stream.record(
 ) -> Outcome {
   require 0 <= sequence < @options.modulus
   proved require @is_valid() and counts.adds_up()
+  spec arrival = Arrival { sequence, before: old self, counted: old counts }
   claim @is_valid() and @is_in_step(counts, old self, old counts)
   claim counts.arrivals == old counts.arrivals + 1
-
-  // The first arrival is the whole range.
-  claim if old @current is none {
-    @current is some(run)
-      and run.lowest == sequence
-      and run.highest == sequence
-      and counts.expected == old counts.expected + 1
-      and counts.received == old counts.received + 1
-  }
-
-  // A huge jump is held, and only the number after it makes it a restart.
-  claim (result is :restarted(_)) == (old self).is_confirmed_by(sequence)
-  claim counts.restarts == old counts.restarts + Int(result is :restarted(_))
-  claim every held: Int {
-    @holds(held)
-      == (held == sequence and (old self).is_huge_jump(sequence) and result is not :restarted(_))
-  }
-
-  // What a huge jump skips is never counted, whether or not it's confirmed.
-  claim if @holds(sequence) {
-    identical(@current, old @current)
-      and counts.expected == old counts.expected
-      and counts.received == old counts.received
-      and counts.lost == old counts.lost
-  }
-
-  claim if result is :restarted(_) {
-    @current is some(run)
-      and run.range_size() == 2
-      and @options.is_sent_as(run.highest, sequence)
-      and counts.expected == old counts.expected + 2
-      and counts.received == old counts.received + 2
-      and counts.lost == old counts.lost + (old self).hole_count()
-  }
-
-  // Any other arrival goes to the run, under the number that it stands for.
-  claim if old @current is some(before) and result is not :restarted(_) {
-    @current is some(after) and every number: Int {
-      if @options.can_mean(before.highest, sequence, number) {
-        after.has_recorded(number, result, counts, before, old counts)
-      }
-    }
-  }
-
-  // A late arrival inside the window always fills its hole.
-  claim if old @current is some(before) {
-    every number: Int {
-      if before.is_pending(number) and @options.is_sent_as(number, sequence) {
-        result is :reordered(filled)
-          and filled == number
-          and counts.reordered == old counts.reordered + 1
-          and @current is some(after)
-          and not after.is_pending(number)
-      }
-    }
-  }
+  claim arrival.starts_range(result, self, counts)
+  claim arrival.waits_for_confirmation(result, self, counts)
+  claim arrival.ignores_skipped_numbers(result, self, counts)
+  claim arrival.follows_range(result, self, counts)
+  claim arrival.fills_its_hole(result, self, counts)
+  claim arrival.is_counted_as(result, self, counts)
 
   prove every number: Int { not @takes_for_confirmation(number, sequence) } by {
     window_never_confirms(self, sequence, number)

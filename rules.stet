@@ -1,0 +1,121 @@
+// What the arrival of one message has to do. Stream.record and Meter.record claim each rule.
+
+part of stream
+
+// A message, with the stream and the counts that it finds. Each rule is given what it left.
+internal spec data Arrival { sequence: Int, before: Stream, counted: Counts }
+
+// The first arrival is the whole range.
+internal spec fn Arrival.starts_range(
+  self,
+  outcome: Outcome,
+  after: Stream,
+  counts: Counts,
+) -> Bool {
+  if @before.current is none {
+    outcome is :in_order(number)
+      and number == @sequence
+      and after.current is some(run)
+      and run.lowest == @sequence
+      and run.highest == @sequence
+      and counts.expected == @counted.expected + 1
+      and counts.received == @counted.received + 1
+      and counts.lost == @counted.lost
+  }
+}
+
+// A huge jump is held, and only the number after it makes it a restart.
+internal spec fn Arrival.waits_for_confirmation(
+  self,
+  outcome: Outcome,
+  after: Stream,
+  counts: Counts,
+) -> Bool {
+  is_restart = outcome is :restarted(_)
+  is_restart == @before.is_confirmed_by(@sequence)
+    and counts.restarts == @counted.restarts + Int(is_restart)
+    and every held: Int {
+      after.holds(held) == (held == @sequence and @before.is_huge_jump(held) and not is_restart)
+    }
+}
+
+// What a huge jump skips is never counted, whether or not it's confirmed.
+internal spec fn Arrival.ignores_skipped_numbers(
+  self,
+  outcome: Outcome,
+  after: Stream,
+  counts: Counts,
+) -> Bool {
+  if outcome is :restarted(number) {
+    after.current is some(run)
+      and run.highest == number
+      and run.range_size() == 2
+      and @before.holds(run.lowest)
+      and after.options.is_sent_as(number, @sequence)
+      and counts.expected == @counted.expected + 2
+      and counts.received == @counted.received + 2
+      and counts.lost == @counted.lost + @before.hole_count()
+  } else if after.holds(@sequence) {
+    identical(after.current, @before.current)
+      and counts.expected == @counted.expected
+      and counts.received == @counted.received
+      and counts.lost == @counted.lost
+  } else {
+    true
+  }
+}
+
+// Any other arrival goes to the run, under the number that it stands for. So expected grows by as
+// much as the observed range does.
+internal spec fn Arrival.follows_range(
+  self,
+  outcome: Outcome,
+  after: Stream,
+  counts: Counts,
+) -> Bool {
+  if @before.current is some(earlier) and outcome is not :restarted(_) {
+    after.current is some(run) and every number: Int {
+      if @before.options.can_mean(earlier.highest, @sequence, number) {
+        run.has_recorded(number, outcome, counts, earlier, @counted)
+      }
+    }
+  }
+}
+
+// A late arrival inside the window always fills its hole, and counts as reordered.
+internal spec fn Arrival.fills_its_hole(
+  self,
+  outcome: Outcome,
+  after: Stream,
+  counts: Counts,
+) -> Bool {
+  if @before.current is some(earlier) {
+    every number: Int {
+      if earlier.is_pending(number) and @before.options.is_sent_as(number, @sequence) {
+        outcome is :reordered(filled)
+          and filled == number
+          and counts.reordered == @counted.reordered + 1
+          and after.current is some(run)
+          and not run.is_pending(number)
+      }
+    }
+  }
+}
+
+// Each message is counted as what record says that it was. A jump becomes a stray when anything
+// comes but a repeat of it or its confirmation.
+internal spec fn Arrival.is_counted_as(
+  self,
+  outcome: Outcome,
+  after: Stream,
+  counts: Counts,
+) -> Bool {
+  is_repeat = @before.holds(@sequence)
+  is_stray = @before.held_count() == 1 and not is_repeat and outcome is not :restarted(_)
+  (outcome is :held) == (after.holds(@sequence) and not is_repeat)
+    and (if is_repeat { outcome is :duplicate(number) and number == @sequence } else { true })
+    and counts.reordered == @counted.reordered + Int(outcome is :reordered(_))
+    and counts.duplicates == @counted.duplicates + Int(outcome is :duplicate(_))
+    and counts.too_late == @counted.too_late + Int(outcome is :too_late(_))
+    and counts.strays == @counted.strays + Int(is_stray)
+}
