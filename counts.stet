@@ -158,7 +158,14 @@ internal spec fn Counts.has_same_arrivals(self, before: Counts) -> Bool {
     and @restarts == before.restarts
 }
 
-// Whether change is what takes each of the earlier totals to this one.
+internal spec fn Counts.has_same_reordering(self, before: Counts) -> Bool {
+  @reordered == before.reordered
+    and @displacement_sum == before.displacement_sum
+    and @max_displacement == before.max_displacement
+}
+
+// Whether change is what takes each of the earlier totals to this one. A max_ field is the larger
+// of the two.
 internal spec fn Counts.has_changed_by(self, change: Counts, earlier: Counts) -> Bool {
   change.expected == @expected - earlier.expected
     and change.received == @received - earlier.received
@@ -176,4 +183,7 @@ internal spec fn Counts.has_changed_by(self, change: Counts, earlier: Counts) ->
     and change.bursts == @bursts - earlier.bursts
     and change.burst_losses == @burst_losses - earlier.burst_losses
     and change.open_losses == @open_losses - earlier.open_losses
+    and @max_displacement == max(earlier.max_displacement, change.max_displacement)
+    and @max_burst == max(earlier.max_burst, change.max_burst)
+    and @max_jitter == max(earlier.max_jitter, change.max_jitter)
 }

@@ -74,6 +74,7 @@ pub fn Meter.record(edit self, sequence: Int, sent: Duration, arrived: Duration)
   claim if succeeds { arrival.follows_range(result, @sender, @recent) }
   claim if succeeds { arrival.fills_its_hole(result, @sender, @recent) }
   claim if succeeds { arrival.is_counted_as(result, @sender, @recent) }
+  claim if succeeds { arrival.measures_displacement(result, @recent) }
 
   modulus = @sender.options.modulus
   if not (0 <= sequence < modulus) { fail SequenceOutOfRange { sequence, modulus } }
@@ -83,6 +84,7 @@ pub fn Meter.record(edit self, sequence: Int, sent: Duration, arrived: Duration)
 // Returns the counts since the meter was made, without affecting the next report.
 pub fn Meter.totals(self) -> Counts {
   claim result.adds_up() and result.pending == @sender.hole_count()
+  claim result.has_changed_by(@recent, @reported)
 
   @reported.plus(@recent)
 }
@@ -91,7 +93,7 @@ pub fn Meter.totals(self) -> Counts {
 pub fn Meter.report(edit self) -> Report {
   claim result.total.adds_up() and result.change.adds_up()
   claim result.total == (old self).totals() and @reported == result.total and @recent == Counts {}
-  claim result.total.has_changed_by(result.change, old @reported)
+  claim result.change == old @recent and result.total.has_changed_by(result.change, old @reported)
   claim identical(@sender, old @sender)
 
   @reported = @totals()
@@ -107,6 +109,14 @@ pub fn Meter.finish(take self) -> Report {
   claim if (old self).totals() returns before {
     result.total.received == before.received and result.total.lost == before.lost + before.pending
   }
+
+  // Finishing isn't an arrival.
+  claim result.change.has_same_reordering(old @recent)
+  claim result.change.arrivals == old @recent.arrivals
+    and result.change.restarts == old @recent.restarts
+    and result.change.duplicates == old @recent.duplicates
+    and result.change.too_late == old @recent.too_late
+    and result.change.strays == old @recent.strays + (old @sender).held_count()
 
   @sender.finish(edit @recent)
   @report()

@@ -119,3 +119,16 @@ internal spec fn Arrival.is_counted_as(
     and counts.too_late == @counted.too_late + Int(outcome is :too_late(_))
     and counts.strays == @counted.strays + Int(is_stray)
 }
+
+// A reordered message is displaced by how far it's behind the highest number, which is at least 1
+// and less than the window. No other message is displaced.
+internal spec fn Arrival.measures_displacement(self, outcome: Outcome, counts: Counts) -> Bool {
+  if outcome is :reordered(number) {
+    @before.current is some(run)
+      and 0 < run.highest - number < @before.options.window
+      and counts.displacement_sum == @counted.displacement_sum + (run.highest - number)
+      and counts.max_displacement == max(@counted.max_displacement, run.highest - number)
+  } else {
+    counts.has_same_reordering(@counted)
+  }
+}

@@ -33,6 +33,12 @@ internal fn Run.record(edit self, number: Int, edit counts: Counts) -> Outcome {
   claim @is_valid() and @is_in_step(counts, old self, old counts)
   claim counts.has_same_arrivals(old counts)
   claim @has_recorded(number, result, counts, old self, old counts)
+  claim if result is :reordered(_) {
+    counts.displacement_sum == old counts.displacement_sum + (@highest - number)
+      and counts.max_displacement == max(old counts.max_displacement, @highest - number)
+  } else {
+    counts.has_same_reordering(old counts)
+  }
 
   if number > @highest {
     @advance_to(number, edit counts)
@@ -66,7 +72,7 @@ internal fn Run.finish(take self, edit counts: Counts) {
 fn Run.advance_to(edit self, number: Int, edit counts: Counts) {
   proved require @is_valid() and number > @highest
   claim @is_valid() and @is_in_step(counts, old self, old counts)
-  claim counts.has_same_arrivals(old counts) and counts.reordered == old counts.reordered
+  claim counts.has_same_arrivals(old counts) and counts.has_same_reordering(old counts)
   claim counts.received == old counts.received + 1
   claim @highest == number and @lowest == old @lowest
   claim every other: Int {

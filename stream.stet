@@ -40,6 +40,7 @@ internal fn Stream.record(
   claim arrival.follows_range(result, self, counts)
   claim arrival.fills_its_hole(result, self, counts)
   claim arrival.is_counted_as(result, self, counts)
+  claim arrival.measures_displacement(result, counts)
 
   prove every number: Int { not @takes_for_confirmation(number, sequence) } by {
     window_never_confirms(self, sequence, number)
@@ -64,6 +65,10 @@ internal fn Stream.finish(edit self, edit counts: Counts) {
   proved require @is_valid()
   claim @current is none and @jump is none and @is_in_step(counts, old self, old counts)
   claim counts.expected == old counts.expected and counts.received == old counts.received
+  claim counts.has_same_reordering(old counts)
+  claim counts.arrivals == old counts.arrivals and counts.restarts == old counts.restarts
+  claim counts.strays == old counts.strays + (old self).held_count()
+  claim counts.duplicates == old counts.duplicates and counts.too_late == old counts.too_late
 
   @reject_jump(edit counts)
   @finish_run(edit counts)
