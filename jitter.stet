@@ -9,14 +9,28 @@ const gain = 16
 internal type Jitter {
   // The estimate in microseconds, times gain, so that small steps aren't rounded away.
   scaled: i128 = 0,
-  last_transit: Duration? = none,
+  internal readonly last_transit: Duration? = none,
 }
+  // The estimate is never negative, and always fits in a Duration.
+  claim 0 <= @scaled <= 16 * (1 << 60) + 7
 
 internal fn Jitter.new() -> Jitter { Jitter {} }
 
-internal fn Jitter.estimate(self) -> Duration { Int((@scaled + gain / 2) / gain) * 1us }
+internal fn Jitter.estimate(self) -> Duration {
+  claim -8 <= @scaled - 16 * result.micros() < 8
+
+  Int((@scaled + gain / 2) / gain) * 1us
+}
 
 internal fn Jitter.add(edit self, transit: Duration) {
+  claim @has_measured(old @last_transit, transit, old self)
+
+  // The estimate never moves away from the change in transit time, and never overshoots it.
+  claim if old @last_transit is some(last) {
+    (before, change) = ((old self).estimate(), (transit - last).abs())
+    min(before, change) <= @estimate() <= max(before, change)
+  }
+
   if @last_transit is some(last) {
     @scaled += (transit - last).abs().micros() - @estimate().micros()
   }
@@ -27,3 +41,19 @@ internal fn Jitter.add(edit self, transit: Duration) {
 // Measures the next change from this transit time. A sender that restarts may have reset its clock,
 // and that step isn't jitter.
 internal fn Jitter.rebase(edit self, transit: Duration) { @last_transit = transit }
+
+// Whether this is the earlier estimate, moved as the RFC says by the change from one transit time
+// to the next. The very first message has nothing to be compared with.
+internal spec fn Jitter.has_measured(
+  self,
+  previous: Duration?,
+  transit: Duration,
+  before: Jitter,
+) -> Bool {
+  @last_transit == transit
+    and if previous is some(last) {
+      @scaled == before.scaled + (transit - last).abs().micros() - (before.scaled + 8) / 16
+    } else {
+      @scaled == before.scaled
+    }
+}

@@ -46,6 +46,8 @@ pub fn Meter.new(settings: Options = Options {}) -> Meter fails InvalidOptions {
   claim if succeeds {
     result.sender.options == settings
       and result.sender.current is none
+      and result.sender.jitter.estimate() == 0s
+      and result.sender.jitter.last_transit is none
       and result.reported == Counts {}
       and result.recent == Counts {}
       and result.totals() == Counts {}
@@ -61,7 +63,13 @@ pub fn Meter.new(settings: Options = Options {}) -> Meter fails InvalidOptions {
 // and the two origins can differ.
 pub fn Meter.record(edit self, sequence: Int, sent: Duration, arrived: Duration) -> Outcome
     fails SequenceOutOfRange {
-  spec arrival = Arrival { sequence, before: old @sender, counted: old @recent }
+  spec arrival = Arrival {
+    sequence,
+    transit: arrived - sent,
+    before: old @sender,
+    counted: old @recent,
+  }
+
   claim fails == not (0 <= sequence < @sender.options.modulus)
   claim if fails { identical(self, old self) } else { @recent.arrivals == old @recent.arrivals + 1 }
   claim @reported == old @reported and @totals().lost >= (old self).totals().lost
@@ -75,6 +83,8 @@ pub fn Meter.record(edit self, sequence: Int, sent: Duration, arrived: Duration)
   claim if succeeds { arrival.fills_its_hole(result, @sender, @recent) }
   claim if succeeds { arrival.is_counted_as(result, @sender, @recent) }
   claim if succeeds { arrival.measures_displacement(result, @recent) }
+  claim if succeeds { arrival.measures_jitter(result, @sender, @recent) }
+  claim if succeeds { arrival.keeps_times_of_jump(@sender) }
 
   modulus = @sender.options.modulus
   if not (0 <= sequence < modulus) { fail SequenceOutOfRange { sequence, modulus } }
@@ -94,7 +104,7 @@ pub fn Meter.report(edit self) -> Report {
   claim result.total.adds_up() and result.change.adds_up()
   claim result.total == (old self).totals() and @reported == result.total and @recent == Counts {}
   claim result.change == old @recent and result.total.has_changed_by(result.change, old @reported)
-  claim identical(@sender, old @sender)
+  claim identical(@sender, old @sender) and result.jitter == @sender.jitter.estimate()
 
   @reported = @totals()
   change = replace(edit @recent, Counts {})
@@ -112,6 +122,8 @@ pub fn Meter.finish(take self) -> Report {
 
   // Finishing isn't an arrival.
   claim result.change.has_same_reordering(old @recent)
+  claim result.jitter == (old @sender).jitter.estimate()
+  claim result.change.max_jitter == old @recent.max_jitter
   claim result.change.arrivals == old @recent.arrivals
     and result.change.restarts == old @recent.restarts
     and result.change.duplicates == old @recent.duplicates

@@ -3,7 +3,7 @@
 part of stream
 
 // A message, with the stream and the counts that it finds. Each rule is given what it left.
-internal spec data Arrival { sequence: Int, before: Stream, counted: Counts }
+internal spec data Arrival { sequence: Int, transit: Duration, before: Stream, counted: Counts }
 
 // The first arrival is the whole range.
 internal spec fn Arrival.starts_range(
@@ -130,5 +130,39 @@ internal spec fn Arrival.measures_displacement(self, outcome: Outcome, counts: C
       and counts.max_displacement == max(@counted.max_displacement, run.highest - number)
   } else {
     counts.has_same_reordering(@counted)
+  }
+}
+
+// Only a received message moves the estimate of jitter. It's compared with the one received before
+// it, which at a restart is the jump. So the estimate carries over, and the clock's step is left
+// out.
+internal spec fn Arrival.measures_jitter(
+  self,
+  outcome: Outcome,
+  after: Stream,
+  counts: Counts,
+) -> Bool {
+  previous = if outcome is :restarted(_) {
+    @before.jump?.transit
+  } else {
+    @before.jitter.last_transit
+  }
+
+  if outcome is :in_order(_) | :reordered(_) | :restarted(_) {
+    after.jitter.has_measured(previous, @transit, @before.jitter)
+      and counts.max_jitter == max(@counted.max_jitter, after.jitter.estimate())
+  } else {
+    identical(after.jitter, @before.jitter) and counts.max_jitter == @counted.max_jitter
+  }
+}
+
+// A jump keeps the times of its first copy.
+internal spec fn Arrival.keeps_times_of_jump(self, after: Stream) -> Bool {
+  if after.jump is some(jump) {
+    if @before.holds(@sequence) {
+      identical(after.jump, @before.jump)
+    } else {
+      jump.transit == @transit
+    }
   }
 }

@@ -31,7 +31,7 @@ internal fn Stream.record(
 ) -> Outcome {
   require 0 <= sequence < @options.modulus
   proved require @is_valid() and counts.adds_up()
-  spec arrival = Arrival { sequence, before: old self, counted: old counts }
+  spec arrival = Arrival { sequence, transit, before: old self, counted: old counts }
   claim @is_valid() and @is_in_step(counts, old self, old counts)
   claim counts.arrivals == old counts.arrivals + 1
   claim arrival.starts_range(result, self, counts)
@@ -41,6 +41,7 @@ internal fn Stream.record(
   claim arrival.fills_its_hole(result, self, counts)
   claim arrival.is_counted_as(result, self, counts)
   claim arrival.measures_displacement(result, counts)
+  claim arrival.measures_jitter(result, self, counts) and arrival.keeps_times_of_jump(self)
 
   prove every number: Int { not @takes_for_confirmation(number, sequence) } by {
     window_never_confirms(self, sequence, number)
@@ -66,6 +67,7 @@ internal fn Stream.finish(edit self, edit counts: Counts) {
   claim @current is none and @jump is none and @is_in_step(counts, old self, old counts)
   claim counts.expected == old counts.expected and counts.received == old counts.received
   claim counts.has_same_reordering(old counts)
+  claim identical(@jitter, old @jitter) and counts.max_jitter == old counts.max_jitter
   claim counts.arrivals == old counts.arrivals and counts.restarts == old counts.restarts
   claim counts.strays == old counts.strays + (old self).held_count()
   claim counts.duplicates == old counts.duplicates and counts.too_late == old counts.too_late
