@@ -1,6 +1,7 @@
 // Follows one unbroken run of a sender's numbers, which are already extended.
 
 import ./counts { Counts }
+import ./history { History }
 import ./window { Window }
 
 // What became of a message. A case's Int is the extended number, which doesn't wrap.
@@ -20,12 +21,19 @@ internal type Run {
   internal readonly window: Window,
   // How many holes have left the window since a received number last did.
   internal readonly open_losses: Size = 0,
+  // The meter doesn't store this. It's only for proofs.
+  received: ProofOnly<SpecSet<Int>>,
 }
 
 internal fn Run.start(number: Int, window_size: Size, edit counts: Counts) -> Run {
   counts.add_pending(1)
   counts.receive()
-  Run { lowest: number, highest: number, window: Window.new(window_size) }
+  Run {
+    lowest: number,
+    highest: number,
+    window: Window.new(window_size),
+    received: proof_only(SpecSet<Int>().with_key(number)),
+  }
 }
 
 internal fn Run.record(edit self, number: Int, edit counts: Counts) -> Outcome {
@@ -50,6 +58,7 @@ internal fn Run.record(edit self, number: Int, edit counts: Counts) -> Outcome {
   if number < @lowest { @extend_down_to(number, edit counts) }
   if not @window.is_hole(behind) { return :duplicate(number) }
   @window.set_hole(behind, false)
+  @received = proof_only(@received.with_key(number))
   counts.receive_reordered(behind)
   :reordered(number)
 }
@@ -74,7 +83,7 @@ fn Run.advance_to(edit self, number: Int, edit counts: Counts) {
   claim @is_valid() and @is_in_step(counts, old self, old counts)
   claim counts.has_same_arrivals(old counts) and counts.has_same_reordering(old counts)
   claim counts.received == old counts.received + 1
-  claim @highest == number and @lowest == old @lowest
+  claim identical(@history(), (old self).history().with_number(number))
   claim every other: Int {
     @is_pending(other)
       == (@is_in_window(other) and (old @highest < other < number or (old self).is_pending(other)))
@@ -100,6 +109,7 @@ fn Run.advance_to(edit self, number: Int, edit counts: Counts) {
   @slide(false, edit counts)
   counts.receive()
   @highest = number
+  @received = proof_only(@received.with_key(number))
 }
 
 fn Run.slide(edit self, is_hole: Bool, edit counts: Counts) {
@@ -120,6 +130,7 @@ fn Run.lose(edit self, count: Size, edit counts: Counts) {
 fn Run.extend_down_to(edit self, number: Int, edit counts: Counts) {
   proved require @is_valid() and @is_in_window(number) and number < @lowest
   claim @highest == old @highest and @lowest == number and @is_in_step(counts, old self, old counts)
+  claim identical(@received, old @received)
   claim counts == Counts { ..old counts, expected: counts.expected, pending: counts.pending }
   claim every behind in 0..@window.size {
     @window.is_hole(behind)
@@ -155,18 +166,22 @@ internal spec fn Run.is_pending(self, number: Int) -> Bool {
 
 internal spec fn Run.range_size(self) -> Int { @highest - @lowest + 1 }
 
-// Both ends of the range have arrived, so every hole is between them.
+internal spec fn Run.history(self) -> History {
+  History { lowest: @lowest, highest: @highest, received: @received }
+}
+
+// The holes are just the numbers in the window that are missing.
 internal spec fn Run.is_valid(self) -> Bool {
-  @lowest <= @highest and every behind in 0..@window.size {
-    if @window.is_hole(behind) { 0 < behind < @highest - @lowest }
+  @history().is_valid() and every behind in 0..@window.size {
+    @window.is_hole(behind) == @history().is_missing(@highest - behind)
   }
 }
 
 spec fn Run.is_outcome(self, number: Int, outcome: Outcome) -> Bool {
   match outcome {
-    :in_order(n) => n == number and n > @highest
-    :reordered(n) => n == number and @is_in_window(n) and (@is_pending(n) or n < @lowest)
-    :duplicate(n) => n == number and @is_in_window(n) and @is_in_range(n) and not @is_pending(n)
+    :in_order(n) => n == number and n > @highest and not @received.has(n)
+    :reordered(n) => n == number and @is_in_window(n) and not @received.has(n)
+    :duplicate(n) => n == number and @is_in_window(n) and @received.has(n)
     :too_late(n) => n == number and n <= @highest - @window.size
     :held | :restarted(_) => false
   }
@@ -183,6 +198,10 @@ internal spec fn Run.has_recorded(
 ) -> Bool {
   is_received = outcome is :in_order(_) | :reordered(_)
   before.is_outcome(number, outcome)
+    and identical(
+      @received,
+      if is_received { before.received.with_key(number) } else { before.received },
+    )
     and @highest == max(before.highest, number)
     and @lowest == (if is_received { min(before.lowest, number) } else { before.lowest })
     and counts.expected == counted.expected + @range_size() - before.range_size()
