@@ -187,3 +187,19 @@ internal spec fn Counts.has_changed_by(self, change: Counts, earlier: Counts) ->
     and @max_burst == max(earlier.max_burst, change.max_burst)
     and @max_jitter == max(earlier.max_jitter, change.max_jitter)
 }
+
+internal spec fn Counts.has_lost(self, count: Int, before: Counts) -> Bool {
+  @lost == before.lost + count
+    and @single_losses == before.single_losses
+    and @bursts == before.bursts
+    and @burst_losses == before.burst_losses
+    and @max_burst == before.max_burst
+}
+
+internal spec fn Counts.has_closed(self, length: Int, before: Counts) -> Bool {
+  @lost == before.lost
+    and @single_losses == before.single_losses + Int(length == 1)
+    and @bursts == before.bursts + Int(length > 1)
+    and @burst_losses == before.burst_losses + (if length > 1 { length } else { 0 })
+    and @max_burst == (if length > 1 { max(before.max_burst, length) } else { before.max_burst })
+}

@@ -1,6 +1,8 @@
 // Every number that a run has received. Only proofs keep this, so that claims can say what the
 // counts mean without speaking of the window's bits.
 
+import ./counts { Counts }
+
 // The observed range is lowest..=highest.
 internal spec data History { lowest: Int, highest: Int, received: SpecSet<Int> }
 
@@ -20,5 +22,111 @@ internal spec fn History.with_number(self, number: Int) -> History {
     lowest: min(@lowest, number),
     highest: max(@highest, number),
     received: @received.with_key(number),
+  }
+}
+
+// Whether exactly this many numbers in a row are missing just below end.
+internal spec fn History.has_gap(self, length: Int, end: Int) -> Bool {
+  length >= 0
+    and not @is_missing(end - length - 1)
+    and every number in end - length..end { @is_missing(number) }
+}
+
+// Returns the length of the gap just below a received number, and 0 for any other number.
+spec fn History.gap_ended_by(self, number: Int) -> Int {
+  claim if @received.has(number) { @has_gap(result, number) } else { result == 0 }
+
+  // A single loss is a missing number whose neighbors both arrived.
+  claim if @is_valid() {
+    (result == 1)
+      == (@received.has(number - 2) and @is_missing(number - 1) and @received.has(number))
+  }
+
+  if @received.has(number) { @gap_below(number) } else { 0 }
+}
+
+spec fn History.gap_below(self, end: Int) -> Int {
+  decreases end - @lowest
+  claim @has_gap(result, end)
+
+  if @is_missing(end - 1) { @gap_below(end - 1) + 1 } else { 0 }
+}
+
+// Whether the losses in counts are those in counted, and those that the numbers from..to settle as
+// they leave the window. Each missing one is lost, and each received one ends the gap below it. A
+// gap of one is a single loss, and a longer one is a burst.
+internal spec fn History.has_settled(
+  self,
+  from: Int,
+  to: Int,
+  counts: Counts,
+  counted: Counts,
+) -> Bool {
+  opaque
+  numbers = range_list(from, to)
+  counts.lost == counted.lost + numbers.count(n => @is_missing(n))
+    and counts.single_losses == counted.single_losses + numbers.count(n => @gap_ended_by(n) == 1)
+    and counts.bursts == counted.bursts + numbers.count(n => @gap_ended_by(n) > 1)
+    and counts.burst_losses == counted.burst_losses + numbers.sum(n => @burst_ended_by(n))
+    and counts.max_burst == @longest_burst(from, to, counted.max_burst)
+}
+
+spec fn History.burst_ended_by(self, number: Int) -> Int {
+  if @gap_ended_by(number) > 1 { @gap_ended_by(number) } else { 0 }
+}
+
+// Returns the length of the longest burst that one of from..to ends, if that beats the record.
+spec fn History.longest_burst(self, from: Int, to: Int, record: Int) -> Int {
+  decreases to - from
+
+  if to <= from { return record }
+  longest = @longest_burst(from, to - 1, record)
+  if @gap_ended_by(to - 1) > 1 { max(longest, @gap_ended_by(to - 1)) } else { longest }
+}
+
+// The next number to leave the window is lost, or ends the gap that's open.
+internal proof fn settles_next(
+  history: History,
+  from: Int,
+  next: Int,
+  open: Int,
+  after: Counts,
+  counts: Counts,
+  counted: Counts,
+) {
+  require history.is_valid(), from <= next <= history.highest
+  require history.has_settled(from, next, counts, counted), history.has_gap(open, next)
+  require if history.is_missing(next) {
+    after.has_lost(1, counts)
+  } else {
+    after.has_closed(open, counts)
+  }
+
+  claim history.has_settled(from, next + 1, after, counted)
+
+  prove open == history.gap_below(next)
+}
+
+// A stretch of missing numbers can be lost all at once.
+internal proof fn settles_stretch(
+  history: History,
+  from: Int,
+  next: Int,
+  count: Int,
+  after: Counts,
+  counts: Counts,
+  counted: Counts,
+) {
+  require history.is_valid(), from <= next, count >= 0
+  require history.has_settled(from, next, counts, counted)
+  require every number in next..next + count { history.is_missing(number) }
+  require after.has_lost(count, counts)
+  claim history.has_settled(from, next + count, after, counted)
+
+  if count > 0 {
+    all_but_one = Counts { ..after, lost: after.lost - 1 }
+    settles_stretch(history, from, next, count - 1, all_but_one, counts, counted)
+    last = next + count - 1
+    settles_next(history, from, last, history.gap_below(last), after, all_but_one, counted)
   }
 }

@@ -83,6 +83,7 @@ pub fn Meter.record(edit self, sequence: Int, sent: Duration, arrived: Duration)
   claim if succeeds { arrival.fills_its_hole(result, @sender, @recent) }
   claim if succeeds { arrival.is_counted_as(result, @sender, @recent) }
   claim if succeeds { arrival.measures_displacement(result, @recent) }
+  claim if succeeds { arrival.settles_losses(result, @sender, @recent) }
   claim if succeeds { arrival.measures_jitter(result, @sender, @recent) }
   claim if succeeds { arrival.keeps_times_of_jump(@sender) }
 
@@ -119,6 +120,8 @@ pub fn Meter.finish(take self) -> Report {
   claim if (old self).totals() returns before {
     result.total.received == before.received and result.total.lost == before.lost + before.pending
   }
+
+  claim (old @sender).has_settled_run(result.change, old @recent)
 
   // Finishing isn't an arrival.
   claim result.change.has_same_reordering(old @recent)

@@ -166,3 +166,19 @@ internal spec fn Arrival.keeps_times_of_jump(self, after: Stream) -> Bool {
     }
   }
 }
+
+// Losses are settled by the numbers that leave the window, and by no others. At a restart, the
+// rest of the old run leaves it.
+internal spec fn Arrival.settles_losses(
+  self,
+  outcome: Outcome,
+  after: Stream,
+  counts: Counts,
+) -> Bool {
+  if outcome is not :restarted(_) and @before.current is some(earlier) {
+    after.current is some(run)
+      and run.history().has_settled(earlier.oldest(), run.oldest(), counts, @counted)
+  } else {
+    @before.has_settled_run(counts, @counted)
+  }
+}

@@ -1,7 +1,7 @@
 // Follows one unbroken run of a sender's numbers, which are already extended.
 
 import ./counts { Counts }
-import ./history { History }
+import ./history { History, settles_next, settles_stretch }
 import ./window { Window }
 
 // What became of a message. A case's Int is the extended number, which doesn't wrap.
@@ -41,6 +41,7 @@ internal fn Run.record(edit self, number: Int, edit counts: Counts) -> Outcome {
   claim @is_valid() and @is_in_step(counts, old self, old counts)
   claim counts.has_same_arrivals(old counts)
   claim @has_recorded(number, result, counts, old self, old counts)
+  claim @history().has_settled((old self).oldest(), @oldest(), counts, old counts)
   claim if result is :reordered(_) {
     counts.displacement_sum == old counts.displacement_sum + (@highest - number)
       and counts.max_displacement == max(old counts.max_displacement, @highest - number)
@@ -69,12 +70,23 @@ internal fn Run.finish(take self, edit counts: Counts) {
   claim counts.only_lost_since(old counts)
   claim counts.pending == old counts.pending - (old self).window.hole_count()
   claim counts.open_losses == old counts.open_losses - old @open_losses
+  claim (old self).history().has_settled((old self).oldest(), old @highest + 1, counts, old counts)
 
+  spec history = @history()
+  spec oldest = @oldest()
   for done in 0..@window.size {
+    invariant history.has_settled(oldest, oldest + done, counts, old counts)
+    invariant history.has_gap(@open_losses, oldest + done)
+    invariant every behind in 0..@window.size {
+      @window.is_hole(behind) == history.is_missing(old @highest + done - behind)
+    }
+
     invariant @is_in_step(counts, old self, old counts) and counts.only_lost_since(old counts)
     invariant every behind in 0..=done { not @window.is_hole(behind) }
 
+    spec (open, counted) = (@open_losses, counts)
     @slide(false, edit counts)
+    proof settles_next(history, oldest, oldest + done, open, counts, counted, old counts)
   }
 }
 
@@ -84,6 +96,7 @@ fn Run.advance_to(edit self, number: Int, edit counts: Counts) {
   claim counts.has_same_arrivals(old counts) and counts.has_same_reordering(old counts)
   claim counts.received == old counts.received + 1
   claim identical(@history(), (old self).history().with_number(number))
+  claim @history().has_settled((old self).oldest(), @oldest(), counts, old counts)
   claim every other: Int {
     @is_pending(other)
       == (@is_in_window(other) and (old @highest < other < number or (old self).is_pending(other)))
@@ -92,6 +105,8 @@ fn Run.advance_to(edit self, number: Int, edit counts: Counts) {
   skipped = number - @highest - 1
   counts.add_pending(skipped + 1)
   spec opened = counts
+  spec history = @history().with_number(number)
+  spec oldest = @oldest()
   for done in 0..min(skipped, @window.size) {
     invariant counts.only_lost_since(opened) and @window.size == old @window.size
     invariant counts.pending - @window.hole_count()
@@ -101,13 +116,33 @@ fn Run.advance_to(edit self, number: Int, edit counts: Counts) {
       @window.is_hole(behind) == (behind < done or (old self).window.is_hole(behind - done))
     }
 
+    invariant history.has_settled(oldest, oldest + done, counts, old counts)
+    invariant history.has_gap(@open_losses, oldest + done)
+
+    spec (open, counted) = (@open_losses, counts)
     @slide(true, edit counts)
+    proof settles_next(history, oldest, oldest + done, open, counts, counted, old counts)
   }
 
   // By now the window is all holes, so sliding in more would leave it as it is.
-  if skipped > @window.size { @lose(skipped - @window.size, edit counts) }
+  if skipped > @window.size {
+    spec counted = counts
+    @lose(skipped - @window.size, edit counts)
+    proof settles_stretch(
+      history,
+      oldest,
+      oldest + @window.size,
+      skipped - @window.size,
+      counts,
+      counted,
+      old counts,
+    )
+  }
+
+  spec (open, counted) = (@open_losses, counts)
   @slide(false, edit counts)
   counts.receive()
+  proof settles_next(history, oldest, oldest + skipped, open, counts, counted, old counts)
   @highest = number
   @received = proof_only(@received.with_key(number))
 }
@@ -130,7 +165,7 @@ fn Run.lose(edit self, count: Size, edit counts: Counts) {
 fn Run.extend_down_to(edit self, number: Int, edit counts: Counts) {
   proved require @is_valid() and @is_in_window(number) and number < @lowest
   claim @highest == old @highest and @lowest == number and @is_in_step(counts, old self, old counts)
-  claim identical(@received, old @received)
+  claim identical(@received, old @received) and @open_losses == old @open_losses
   claim counts == Counts { ..old counts, expected: counts.expected, pending: counts.pending }
   claim every behind in 0..@window.size {
     @window.is_hole(behind)
@@ -170,11 +205,17 @@ internal spec fn Run.history(self) -> History {
   History { lowest: @lowest, highest: @highest, received: @received }
 }
 
-// The holes are just the numbers in the window that are missing.
+// Returns the lowest number in the window, which is the next to leave it.
+internal spec fn Run.oldest(self) -> Int { @highest - @window.size + 1 }
+
+// The holes are just the numbers in the window that are missing, and the open losses are the gap
+// just behind it.
 internal spec fn Run.is_valid(self) -> Bool {
-  @history().is_valid() and every behind in 0..@window.size {
-    @window.is_hole(behind) == @history().is_missing(@highest - behind)
-  }
+  @history().is_valid()
+    and @history().has_gap(@open_losses, @oldest())
+    and every behind in 0..@window.size {
+      @window.is_hole(behind) == @history().is_missing(@highest - behind)
+    }
 }
 
 spec fn Run.is_outcome(self, number: Int, outcome: Outcome) -> Bool {

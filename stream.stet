@@ -41,6 +41,7 @@ internal fn Stream.record(
   claim arrival.fills_its_hole(result, self, counts)
   claim arrival.is_counted_as(result, self, counts)
   claim arrival.measures_displacement(result, counts)
+  claim arrival.settles_losses(result, self, counts)
   claim arrival.measures_jitter(result, self, counts) and arrival.keeps_times_of_jump(self)
 
   prove every number: Int { not @takes_for_confirmation(number, sequence) } by {
@@ -66,6 +67,7 @@ internal fn Stream.finish(edit self, edit counts: Counts) {
   proved require @is_valid()
   claim @current is none and @jump is none and @is_in_step(counts, old self, old counts)
   claim counts.expected == old counts.expected and counts.received == old counts.received
+  claim (old self).has_settled_run(counts, old counts)
   claim counts.has_same_reordering(old counts)
   claim identical(@jitter, old @jitter) and counts.max_jitter == old counts.max_jitter
   claim counts.arrivals == old counts.arrivals and counts.restarts == old counts.restarts
@@ -165,6 +167,15 @@ internal spec fn Stream.open_losses(self) -> Int {
 }
 
 internal spec fn Stream.held_count(self) -> Int { Int(@jump is not none) }
+
+// Whether counts has the losses of counted, and those of every number that's still in the window.
+internal spec fn Stream.has_settled_run(self, counts: Counts, counted: Counts) -> Bool {
+  if @current is some(run) {
+    run.history().has_settled(run.oldest(), run.highest + 1, counts, counted)
+  } else {
+    counts.has_lost(0, counted)
+  }
+}
 
 // Whether the counts have changed by just as much as the stream has.
 spec fn Stream.is_in_step(self, counts: Counts, before: Stream, counted: Counts) -> Bool {
