@@ -37,6 +37,11 @@ InvalidOptions is Shown {
 
 // Returns the reason that a meter can't use these options, if there is one.
 internal fn Options.problem(self) -> InvalidOptions? {
+  claim (result is none)
+    == (1 <= @window <= @max_behind
+      and @max_ahead >= 1
+      and @max_behind + @max_ahead < @modulus <= 1 << 32)
+
   if @modulus > max_modulus { return :modulus_too_large }
   if @window < 1 { return :no_window }
 

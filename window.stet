@@ -6,6 +6,10 @@ import bitset { BitSet }
 // behind the highest, from 0 to size - 1.
 internal type Window { internal readonly size: Size, highest_slot: Size, holes: BitSet }
   where highest_slot < size
+  // A BitSet grows to fit the largest number that it's given, so this limits its memory.
+  claim every slot: Int {
+    if @holes.has(slot) { slot < @size }
+  }
 
 // Returns a window with no holes.
 internal fn Window.new(size: Size) -> Window {
