@@ -126,7 +126,5 @@ internal proof fn settles_stretch(
   if count > 0 {
     all_but_one = Counts { ..after, lost: after.lost - 1 }
     settles_stretch(history, from, next, count - 1, all_but_one, counts, counted)
-    last = next + count - 1
-    settles_next(history, from, last, history.gap_below(last), after, all_but_one, counted)
   }
 }

@@ -75,14 +75,15 @@ internal fn Run.finish(take self, edit counts: Counts) {
   spec history = @history()
   spec oldest = @oldest()
   for done in 0..@window.size {
+    // The oldest numbers have been settled, and the gap just below the next one is still open.
     invariant history.has_settled(oldest, oldest + done, counts, old counts)
-    invariant history.has_gap(@open_losses, oldest + done)
+      and history.has_gap(@open_losses, oldest + done)
+
     invariant every behind in 0..@window.size {
       @window.is_hole(behind) == history.is_missing(old @highest + done - behind)
     }
 
     invariant @is_in_step(counts, old self, old counts) and counts.only_lost_since(old counts)
-    invariant every behind in 0..=done { not @window.is_hole(behind) }
 
     spec (open, counted) = (@open_losses, counts)
     @slide(false, edit counts)
@@ -173,7 +174,6 @@ fn Run.extend_down_to(edit self, number: Int, edit counts: Counts) {
   }
 
   for missing in number..@lowest {
-    invariant @window.size == old @window.size
     invariant @window.hole_count() == (old self).window.hole_count() + missing - number
     invariant every behind in 0..@window.size {
       @window.is_hole(behind)
