@@ -37,3 +37,14 @@ test "finishing settles the pending holes" {
 }
 
 expect Meter.new().finish().total == Counts {}
+
+test "the example in README.md gives what it says" {
+  var meter = Meter.new()
+  _ = meter.record(65_534, 0ms, 30ms)
+  _ = meter.record(0, 40ms, 70ms)
+  _ = meter.record(65_535, 20ms, 82ms)
+  _ = meter.record(3, 100ms, 130ms)
+  report = meter.report()
+  expect report.total.pending == 2 and report.change.reordered == 1 and report.jitter == 3_875us
+  expect meter.finish().total is Counts { lost: 2, expected: 6, bursts: 1, .. }
+}
