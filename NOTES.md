@@ -21,4 +21,5 @@
 - A repeat of a held jump is a duplicate, and neither confirms nor rejects it.
 - Jitter is taken over received messages only, in the order that they arrive. The estimate carries over a restart, but the step in the sender's clock is left out.
 - The range can grow downward: a message inside the window that's below the first one received counts as reordered, and the numbers between become pending.
+- A message that's behind the window and below the whole range is too late, and doesn't grow the range. So its number is neither expected nor lost.
 - Extended numbers start again at a restart, from the jump's sequence number.

@@ -67,17 +67,25 @@ A huge jump is held. If the next arrival is the number after it, the sender has 
 A message takes constant time, plus a step for each number that it skips, up to the size of the window. A restart takes a step for each bit of the window. With the defaults, bench/main.stet measured about 15 ns for a message in order, and about 320 ns after the widest gap.
 
 ## What's proved
-For any options and any arrivals:
-- The three sums above hold in every total and every change. `expected` grows by just as much as the observed range, and the total `pending` is the number of holes in the window.
-- A late arrival inside the window fills its hole and counts as reordered. A second copy, or a message from behind the window, isn't counted as received.
-- A hole stays pending until it's filled, leaves the window, or its run ends by a restart or `finish`. The total `lost` never falls.
+These hold of `Meter.new`, `record`, `totals`, `report` and `finish`, for any options and any arrivals. They're stated against the set of all the numbers that a run has received, which only the proofs keep.
+- The three sums above hold in every total and every change. `expected` grows by just as much as the observed range, and the total `pending` is how many numbers in the window are missing.
+- A late arrival inside the window fills its hole and counts as reordered. No number is received twice in a run. Each message is counted as what `record` says that it was, and a jump that isn't confirmed becomes a stray.
+- A reordered message's displacement is how far it's behind the highest number, which is at least 1 and less than `window`. No other message has any.
+- A number becomes lost exactly when it's still missing as it leaves the window, or as its run ends by a restart or `finish`. The total `lost` never falls.
+- A loss whose neighbors both arrived is a single loss, and a longer gap is one burst of its full length. Either is counted when the number after it leaves the window or the run ends, and is in `open_losses` until then.
 - A restart happens exactly when a huge jump is held and the number after it arrives. The numbers that the jump skips are never counted, and only the old run's pending holes become lost.
-- Apart from the `max_` fields, a report's change is its total less the last report's total.
+- Jitter follows the integer formula in RFC 3550's appendix A.8, in microseconds, and only a received message moves it. At a restart it carries over, and the confirming message is compared with the jump's first copy. It never moves away from the latest change in transit time, or past it.
+- A report's change is its total less the last report's total, except that each `max_` field is the largest since that report. In a total it's the largest of all.
+- `Meter.new` accepts just the options where `1 <= window <= max_behind`, `max_ahead >= 1` and `max_behind + max_ahead < modulus <= 2^32`.
 - `record` fails only for a number that's out of range, and then changes nothing.
 
-## What's only tested
-- Displacements, the telling of single losses from bursts, and which of `duplicates`, `too_late` and `strays` a message goes to. They're compared with a model that remembers every number.
-- Jitter, which is compared with the RFC's formula, and the rates, the means and a change's `max_` fields.
-- Which options are refused, and that the window's memory doesn't grow with the traffic.
+Each rule is proved for one call, from any state that a meter can be in. rules.stet and history.stet have the exact words.
 
-Overflow is checked at run time, where it would panic. The counts have 64 bits, which takes two billion of the largest jumps that any options allow.
+## What's only tested
+- Whole streams, in which every field of every report is compared with a model that remembers every message.
+- `loss_rate()`, the two means, the default options, and which reason is given for options that are refused.
+- That jitter stays within a microsecond of the RFC's formula in real numbers.
+- That a meter's memory stays at a bit for each number in its window, through gaps, strays and restarts. The proofs only show that no bit is set beyond the window.
+
+## What's checked at run time
+The proofs are about calls that return, and don't rule out a panic. Overflow would panic. The counts have 64 bits, which takes two billion of the largest jumps that any options allow. A difference between times doesn't overflow, but stops at about 36,000 years, as any Duration does.

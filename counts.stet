@@ -16,7 +16,8 @@ pub data Counts {
   arrivals: Int = 0,
   // Further copies of a number in the window, or of the jump that's held.
   duplicates: Int = 0,
-  // Messages from behind the window. Each is either a duplicate or a number that stays lost.
+  // Messages from behind the window. Each is a duplicate, a number that stays lost, or one from
+  // below the observed range.
   too_late: Int = 0,
   // Huge jumps that the next arrival didn't confirm.
   strays: Int = 0,
