@@ -1,0 +1,64 @@
+// Sends messages over a made-up link, and checks that the meter finds what the link did to them.
+// The answers come from the link, so they don't share the model's reading of the rules.
+
+import linkmeter { Meter, Options }
+import random
+
+data Delivery { number: Int, tick: Int }
+
+// The numbers don't wrap. The deliveries are in the order that they arrive.
+data Link { deliveries: List<Delivery>, gaps: List<Int>, copies: Int }
+
+const delivered = 300
+
+// Sends one number on each tick, with a gap of dropped numbers now and then, and copies some of the
+// others. Each delivery is delayed by less than the window, so none is too late.
+fn transmit(first: Int, options: Options, edit rng: random.Rng) -> Link {
+  var link = Link { deliveries: [], gaps: [], copies: 0 }, number = first
+  for nth in 0..delivered {
+    if nth > 0 and rng.below(8) == 0 {
+      // A delay can widen a gap by a window on each side, and it still mustn't be a huge jump.
+      longest = if rng.below(4) == 0 { options.max_ahead - 2 * options.window } else { 2 }
+      gap = 1 + rng.below(longest)
+      link.gaps.push(gap)
+      number += gap
+    }
+
+    copies = if rng.below(10) == 0 { 1 + rng.below(2) } else { 0 }
+    link.copies += copies
+    for _ in 0..=copies {
+      link.deliveries.push(Delivery { number, tick: number + rng.below(options.window) })
+    }
+
+    number += 1
+  }
+
+  link.deliveries.sort_by(delivery => delivery.tick)
+  link
+}
+
+test "it finds just the losses and copies that a link made, through delays and wraps" (seed: Int) {
+  options = each(
+    Options {},
+    Options { modulus: 256, window: 32, max_behind: 64, max_ahead: 127 },
+    Options { modulus: 1 << 32, window: 1 },
+    Options { modulus: 1 << 32, window: 1_000, max_behind: 1_000, max_ahead: 1 << 31 },
+  )
+
+  var rng = random.new(seed), meter = Meter.new(options)
+  link = transmit(options.modulus - rng.below(delivered), options, edit rng)
+  for delivery in link.deliveries {
+    sequence = delivery.number.floor_mod(options.modulus)
+    _ = meter.record(sequence, delivery.number * 1ms, delivery.tick * 1ms)
+    if rng.below(20) == 0 { _ = meter.report() }
+  }
+
+  total = meter.finish().total
+  expect total.received == delivered and total.duplicates == link.copies
+  expect total.too_late == 0 and total.strays == 0 and total.restarts == 0
+  expect total.lost == link.gaps.sum() and total.expected == delivered + total.lost
+
+  bursts = link.gaps.filter(gap => gap > 1)
+  expect total.single_losses == link.gaps.count(gap => gap == 1) and total.bursts == bursts.size
+  expect total.burst_losses == bursts.sum() and total.max_burst == (bursts.max() else 0)
+}
