@@ -64,6 +64,8 @@ In a `change`, `pending`, `held` and `open_losses` can be negative, and each `ma
 
 A huge jump is held. If the next arrival is the number after it, the sender has restarted, and otherwise it was a stray. So set `max_behind` above the worst lateness that you expect, and `max_ahead` above the longest outage. Their sum has to be less than `modulus`, so for an 8-bit number you might write `Options { modulus: 256, window: 32, max_behind: 64, max_ahead: 127 }`.
 
+Restarts are judged by numbers alone, so distrust the losses around a `restarts` that you didn't expect. Two stale messages in a row from beyond `max_behind`, such as retransmissions, read as a restart, and the step back up to the live numbers then counts as loss. If `strays` keeps rising and `received` doesn't, a restart is going unconfirmed, and nothing is being measured. NOTES.md has these cases.
+
 A message takes constant time, plus a step for each number that it skips, up to the size of the window. A restart takes a step for each bit of the window. With the defaults, bench/main.stet measured about 15 ns for a message in order, and about 320 ns after the widest gap.
 
 ## What's proved

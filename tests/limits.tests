@@ -18,11 +18,3 @@ test "a long clean stream stays clean through many wraps" {
   for nth in 0..300_000 { _ = deliver(edit meter, nth % 65_536) }
   expect meter.finish().total == Counts { expected: 300_000, received: 300_000, arrivals: 300_000 }
 }
-
-// NOTES.md has this as an open question.
-test "two stale numbers in a row read as a restart, unless max_behind covers them" {
-  stale_pair = [1_000, 1_001, 800, 801, 1_002]
-  expect meter_after(stale_pair, Options {}).finish().total is Counts { restarts: 1, lost: 200, .. }
-  expect meter_after(stale_pair, Options { max_behind: 500 }).finish().total
-    is Counts { restarts: 0, lost: 0, too_late: 2, .. }
-}

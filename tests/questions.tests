@@ -1,0 +1,56 @@
+// What the meter does today in the cases that NOTES.md has as open questions. These aren't answers
+// that the spec asks for, so change them when the owner decides.
+
+import linkmeter { Counts, Options }
+import ./helpers { meter_after }
+
+fn numbers(from: Int, to: Int) -> List<Int> { List.filled_by(to - from, nth => from + nth) }
+
+fn total_of(sequences: [Int], options: Options = Options {}) -> Counts {
+  meter_after(sequences, options).finish().total
+}
+
+test "two stale numbers in a row read as a restart, unless max_behind covers them" {
+  stale_pair = [1_000, 1_001, 800, 801, 1_002]
+  expect total_of(stale_pair) is Counts { restarts: 1, lost: 200, .. }
+  expect total_of(stale_pair, Options { max_behind: 500 })
+    is Counts { restarts: 0, lost: 0, too_late: 2, .. }
+}
+
+test "after two stale copies, numbers that were already received are called lost" {
+  sequences = numbers(0, 5_000) + [2_100, 2_101] + numbers(5_000, 6_000)
+  expect total_of(sequences) is Counts { restarts: 1, lost: 2_898, max_burst: 2_898, .. }
+}
+
+test "a restart isn't confirmed while each message is followed by a copy of the one before" {
+  sent = numbers(0, 100) + numbers(40_000, 41_000)
+  var sequences: List<Int> = [sent[0]]
+  for at in 1..sent.size { sequences.extend([sent[at], sent[at - 1]]) }
+  expect total_of(sequences) is Counts { expected: 100, restarts: 0, strays: 1_999, .. }
+}
+
+test "a restart isn't confirmed while every pair is swapped" {
+  sequences = numbers(0, 100) + numbers(40_000, 41_000).map(number => number ^ 1)
+  expect total_of(sequences) is Counts { expected: 100, restarts: 0, strays: 1_000, .. }
+}
+
+test "a message that overtakes a restart's first two is a stray, and its number is lost" {
+  expect total_of([0, 40_002, 40_000, 40_001, 40_003])
+    is Counts { restarts: 1, strays: 1, lost: 1, .. }
+}
+
+test "an outage is loss up to the size of a huge jump, and from there it's a restart" {
+  expect total_of([0, 3_000, 3_001]) is Counts { restarts: 0, lost: 2_999, .. }
+  expect total_of([0, 3_001, 3_002]) is Counts { restarts: 1, lost: 0, .. }
+}
+
+test "a restart that isn't a huge jump reads as loss, or as old messages" {
+  expect total_of([64_000, 0, 1]) is Counts { restarts: 0, lost: 1_535, .. }
+  expect total_of(numbers(0, 90) + numbers(0, 200))
+    is Counts { restarts: 0, too_late: 26, duplicates: 64, .. }
+}
+
+test "one wrong number that isn't a huge jump makes the numbers that it skips lost" {
+  sequences = numbers(0, 100) + [2_100] + numbers(100, 3_000)
+  expect total_of(sequences) is Counts { restarts: 1, lost: 2_000, .. }
+}
