@@ -87,7 +87,7 @@ Each rule is proved for one call, from any state that a meter can be in. rules.s
 - Whole streams, in which every field of every report is compared with a model that remembers every message.
 - `loss_rate()`, the two means, the default options, and which reason is given for options that are refused.
 - That jitter stays within a microsecond of the RFC's formula in real numbers.
-- That a meter's memory stays at a bit for each number in its window, through gaps, strays and restarts. The proofs only show that no bit is set beyond the window.
+- That a meter's memory stays at a bit for each number in its window, through gaps, strays and restarts, with at most as much again in spare room. The proofs only show that no bit is set beyond the window.
 
 ## What's checked at run time
 The proofs are about calls that return, and don't rule out a panic. Overflow would panic. The counts have 64 bits, which takes two billion of the largest jumps that any options allow. A difference between times doesn't overflow, but stops at about 36,000 years, as any Duration does.

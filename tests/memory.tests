@@ -4,7 +4,7 @@ import linkmeter { Meter, Options }
 import random
 import sim
 
-// Returns how many bytes a meter holds on the heap, which is what a copy of it has to ask for.
+// Returns how many bytes a meter is using on the heap, which is what a copy of it has to ask for.
 fn heap_size(meter: Meter) -> Int {
   var copies = List<Meter>()
   copies.reserve(1)
@@ -68,4 +68,16 @@ test "each restart asks for as much memory as the one before" {
 
   expect meter.totals().restarts == 999
   expect costs.all(cost => cost == costs[0])
+}
+
+// A copy has none of the spare room that the bits get as they grow, so heap_size can't see it.
+test "with its spare room, a run takes at most two bits for each number in its window" {
+  window = each(1, 64, 65, 200, 1_025)
+  step = each(2, 100, 3_000)
+  var meter = Meter.new(Options { window, max_behind: 2_000 })
+  allocated = sim.bytes_allocated(() => {
+    for nth in 0..2_000 { _ = meter.record(nth * step % 65_536, 0s, 0s) }
+  })
+
+  expect 0 < allocated <= 2 * window.ceil_div(64) * 8
 }
