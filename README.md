@@ -37,7 +37,7 @@ demo/main.stet meters a whole made-up call.
 | `record(sequence, sent, arrived)` | Counts a message, and returns `:in_order`, `:reordered`, `:duplicate`, `:too_late` or `:restarted` with its extended number, or `:held` for a huge jump. It fails with `SequenceOutOfRange` unless `0 <= sequence < modulus`. |
 | `report()` | Returns the `total`, the `change` since the last report, and the current `jitter`. |
 | `totals()` | Returns the totals without starting a new report. |
-| `finish()` | Ends the stream, settles the pending holes as lost, and returns the last report. |
+| `finish()` | Ends the stream, settles the pending holes as lost, and returns the last report. If you use the meter afterward, only a copy was finished, and the compiler warns. |
 
 The two times are Durations since any fixed origins, such as a media timestamp and `Clock.monotonic() - started`. The clocks needn't agree, but unwrap a timestamp that wraps before you pass it.
 
@@ -66,16 +66,16 @@ A huge jump is held. If the next arrival is the number after it, the sender has 
 
 Restarts are judged by numbers alone, so distrust the losses around a `restarts` that you didn't expect. Two stale messages in a row from beyond `max_behind`, such as retransmissions, read as a restart, and the step back up to the live numbers then counts as loss. If `strays` keeps rising and `received` doesn't, a restart is going unconfirmed, and nothing is being measured. NOTES.md has these cases.
 
-A message takes constant time, plus a step for each number that it skips, up to the size of the window. A restart takes a step for each bit of the window. With the defaults, bench/main.stet measured about 15 ns for a message in order, and about 320 ns after the widest gap.
+A message takes constant time, plus a step for each number that it skips, up to the size of the window. A restart or `finish` takes a step for each bit of the window. With the defaults, bench/main.stet measured about 15 ns for a message in order, and about 320 ns after the widest gap.
 
 ## What's proved
-These hold of `Meter.new`, `record`, `totals`, `report` and `finish`, for any options and any arrivals. They're stated against the set of all the numbers that a run has received, which only the proofs keep.
+These hold of `Meter.new`, `record`, `totals`, `report` and `finish`, for any options and any arrivals. A run is the messages between two restarts, and a number is missing if its run hasn't received it. A stray or a message that's too late isn't received.
 - The three sums above hold in every total and every change. `expected` grows by just as much as the observed range, and the total `pending` is how many numbers in the window are missing.
 - A late arrival inside the window fills its hole and counts as reordered. No number is received twice in a run. Each message is counted as what `record` says that it was, and a jump that isn't confirmed becomes a stray.
 - A reordered message's displacement is how far it's behind the highest number, which is at least 1 and less than `window`. No other message has any.
 - A number becomes lost exactly when it's still missing as it leaves the window, or as its run ends by a restart or `finish`. The total `lost` never falls.
-- A loss whose neighbors both arrived is a single loss, and a longer gap is one burst of its full length. Either is counted when the number after it leaves the window or the run ends, and is in `open_losses` until then.
-- A restart happens exactly when a huge jump is held and the number after it arrives. The numbers that the jump skips are never counted, and only the old run's pending holes become lost.
+- A loss whose neighbors were both received is a single loss, and a longer gap is one burst of its full length. Either is counted when the number after it leaves the window or the run ends, and is in `open_losses` until then.
+- A restart happens exactly when a huge jump is held and the number after it arrives. That call counts none of the numbers that the jump skips, and only the old run's pending holes become lost. This doesn't show that the sender really restarted, and the new run knows nothing of what the old one received.
 - Jitter follows the integer formula in RFC 3550's appendix A.8, in microseconds, and only a received message moves it. At a restart it carries over, and the confirming message is compared with the jump's first copy. It never moves away from the latest change in transit time, or past it.
 - A report's change is its total less the last report's total, except that each `max_` field is the largest since that report. In a total it's the largest of all.
 - `Meter.new` accepts just the options where `1 <= window <= max_behind`, `max_ahead >= 1` and `max_behind + max_ahead < modulus <= 2^32`.
@@ -85,6 +85,7 @@ Each rule is proved for one call, from any state that a meter can be in. rules.s
 
 ## What's only tested
 - Whole streams, in which every field of every report is compared with a model that remembers every message.
+- That the meter finds just the losses and copies that a made-up link made, when its delays fit in the window.
 - `loss_rate()`, the two means, the default options, and which reason is given for options that are refused.
 - That jitter stays within a microsecond of the RFC's formula in real numbers.
 - That a meter's memory stays at a bit for each number in its window, through gaps, strays and restarts, with at most as much again in spare room. The proofs only show that no bit is set beyond the window.

@@ -9,7 +9,7 @@ pub data Counts {
   received: Int = 0,
   // Holes that are still in the window, and may yet be filled.
   pending: Int = 0,
-  // Holes that were never filled.
+  // Holes that weren't filled before they left the window, or before their run ended.
   lost: Int = 0,
 
   // Every message. This is always received + duplicates + too_late + strays + held.
@@ -33,7 +33,7 @@ pub data Counts {
   displacement_sum: Int = 0,
   max_displacement: Int = 0,
 
-  // Lost numbers whose neighbors both arrived.
+  // Lost numbers whose neighbors were both received.
   single_losses: Int = 0,
   // Stretches of two or more lost numbers in a row.
   bursts: Int = 0,

@@ -36,7 +36,7 @@ internal spec fn History.has_gap(self, length: Int, end: Int) -> Bool {
 spec fn History.gap_ended_by(self, number: Int) -> Int {
   claim if @received.has(number) { @has_gap(result, number) } else { result == 0 }
 
-  // A single loss is a missing number whose neighbors both arrived.
+  // A single loss is a missing number whose neighbors were both received.
   claim if @is_valid() {
     (result == 1)
       == (@received.has(number - 2) and @is_missing(number - 1) and @received.has(number))
