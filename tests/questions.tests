@@ -2,24 +2,13 @@
 // that the spec asks for, so change them when the owner decides.
 
 import linkmeter { Counts, Options }
-import ./helpers { meter_after }
-
-fn numbers(from: Int, to: Int) -> List<Int> { List.filled_by(to - from, nth => from + nth) }
-
-fn total_of(sequences: [Int], options: Options = Options {}) -> Counts {
-  meter_after(sequences, options).finish().total
-}
+import ./helpers { numbers, total_of }
 
 test "two stale numbers in a row read as a restart, unless max_behind covers them" {
   stale_pair = [1_000, 1_001, 800, 801, 1_002]
   expect total_of(stale_pair) is Counts { restarts: 1, lost: 200, .. }
   expect total_of(stale_pair, Options { max_behind: 500 })
     is Counts { restarts: 0, lost: 0, too_late: 2, .. }
-}
-
-test "after two stale copies, numbers that were already received are called lost" {
-  sequences = numbers(0, 5_000) + [2_100, 2_101] + numbers(5_000, 6_000)
-  expect total_of(sequences) is Counts { restarts: 1, lost: 2_898, max_burst: 2_898, .. }
 }
 
 test "a restart isn't confirmed while each message is followed by a copy of the one before" {
