@@ -3,6 +3,7 @@
 
 import linkmeter { Meter, Options }
 import random
+import ./helpers { deliver }
 
 data Delivery { number: Int, tick: Int }
 
@@ -61,4 +62,39 @@ test "it finds just the losses and copies that a link made, through delays and w
   bursts = link.gaps.filter(gap => gap > 1)
   expect total.single_losses == link.gaps.count(gap => gap == 1) and total.bursts == bursts.size
   expect total.burst_losses == bursts.sum() and total.max_burst == (bursts.max() else 0)
+}
+
+// Records the numbers from..to in order.
+fn send(edit meter: Meter, from: Int, to: Int, options: Options) {
+  for number in from..to { _ = deliver(edit meter, number % options.modulus) }
+}
+
+test "a link that replays old messages is charged with just what it dropped" (seed: Int) {
+  options = each(
+    Options {},
+    Options { modulus: 256, window: 32, max_behind: 64, max_ahead: 127 },
+    Options { modulus: 1 << 32, window: 1, max_behind: 1, max_ahead: 50 },
+  )
+
+  // Any older, and a number would wrap around and look new.
+  oldest = min(2 * options.max_ahead, options.modulus - options.max_ahead - 1)
+  var rng = random.new(seed), meter = Meter.new(options)
+  var highest = rng.below(options.modulus), dropped = 0
+  send(edit meter, highest, highest + 1, options)
+  for _ in 0..5 {
+    gap = rng.below(options.window)
+    dropped += gap
+    send(edit meter, highest + gap + 1, highest + gap + oldest + 2, options)
+    highest += gap + oldest + 1
+
+    // The replay begins beyond max_behind, and stops short of the window.
+    age = options.max_behind + 1 + rng.below(oldest - options.max_behind)
+    length = 2 + rng.below(age - options.window)
+    send(edit meter, highest - age, highest - age + length, options)
+    send(edit meter, highest + 1, highest + 3, options)
+    highest += 2
+  }
+
+  total = meter.finish().total
+  expect total.lost == dropped and total.received == total.arrivals
 }
