@@ -1,9 +1,8 @@
 # Notes
 
 ## Open questions about the spec
-tests/questions.tests has examples of the first three.
+tests/questions.tests has examples of the first two.
 
-- **Should a restart be taken back when the old numbers carry on?** The spec only asks for a consecutive number, so two stale messages in a row from beyond `max_behind` read as a restart. The step back up to the live numbers then counts as loss, though those numbers were received. So two stray copies can add nearly 3,000 losses to a link that lost nothing. The meter could instead remember where the old run stopped, and treat a step back to there as a huge jump. That would hide a real outage that ends there, unless send times help to judge, which today they don't.
 - **How soon must a restart be confirmed?** We take it to be by the very next arrival, apart from repeats of the jump itself. Otherwise two strays that came hours apart could add up to a restart. But if the link swaps every pair, or follows each message with a copy of an earlier one, a restart is never confirmed, and every message is a stray until the numbers come round to the old run's. Also, a message that overtakes a restart's first two is a stray, and its number can then be lost. The meter could instead hold a few jumps, and let the number after any of them confirm it.
 - **What is a huge jump?** The spec gives no size. The defaults are RFC 3550's, more than 3,000 ahead or 100 behind, and both are options. So an outage of 3,000 messages or more reads as a restart and not as loss. Any smaller jump is believed at once. If it's ahead, what it skips is lost, even if it was a restart or one wrong number. If it's a restart that's behind, its messages read as late or as duplicates until they pass the old highest number.
 - **What about a message that comes after its hole has left the window?** The meter can no longer tell it from a duplicate. We count it as too late, and its number stays lost.
@@ -12,7 +11,7 @@ tests/questions.tests has examples of the first three.
 1. Every number in the observed range is exactly one of received, pending or lost.
 2. A late message inside the window fills its hole and counts as reordered. No number is received twice in a run.
 3. A number isn't called lost until it leaves the window or its run ends, and a loss is never taken back.
-4. A huge jump is a restart only once the next number confirms it. The jump doesn't count the numbers that it skips as lost.
+4. A huge jump is a restart only once the next number confirms it. Neither a restart nor a return counts the numbers that it skips as lost.
 5. The changes in all the reports add up to the totals, so nothing is reported twice or missed.
 6. Every lost number is a single loss, in one burst, or in the stretch of losses that hasn't ended yet.
 7. The meter's memory doesn't grow with the traffic.
@@ -25,3 +24,4 @@ tests/questions.tests has examples of the first three.
 - The range can grow downward: a message inside the window that's below the first one received counts as reordered, and the numbers between become pending.
 - A message that's behind the window and below the whole range is too late, and doesn't grow the range. So its number is neither expected nor lost.
 - Extended numbers start again at a restart, from the jump's sequence number.
+- A return leaves the estimate of jitter as it was. It's a received message, so that estimate counts toward its report's `max_jitter`.

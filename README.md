@@ -64,31 +64,43 @@ In a `change`, `pending`, `held` and `open_losses` can be negative, and each `ma
 
 A huge jump is held. If the next arrival is the number after it, the sender has restarted, and otherwise it was a stray. So set `max_behind` above the worst lateness that you expect, and `max_ahead` above the longest outage. Their sum has to be less than `modulus`, so for an 8-bit number you might write `Options { modulus: 256, window: 32, max_behind: 64, max_ahead: 127 }`.
 
-Restarts are judged by numbers alone, so distrust the losses around a `restarts` that you didn't expect. Two stale messages in a row from beyond `max_behind`, such as retransmissions, read as a restart, and the step back up to the live numbers then counts as loss. If `strays` keeps rising and `received` doesn't, a restart is going unconfirmed, and nothing is being measured. NOTES.md has these cases.
+## Restarts and returns
+Stale messages from beyond `max_behind`, such as retransmissions, can look like a restart. So a restart leaves a *mark* where the ended run stopped: the first number above the new run's highest that has the same sequence number as the ended run's highest. A later restart replaces it.
 
-A message takes constant time, plus a step for each number that it skips, up to the size of the window. A restart or `finish` takes a step for each bit of the window. With the defaults, bench/main.stet measured about 15 ns for a message in order, and about 320 ns after the widest gap.
+An arrival is a *return* if it isn't a huge jump, is more than `window` ahead of the highest number, and is at most `window` from the mark, on either side. It needs no confirmation. It ends the current run, whose pending holes become lost, and begins one with no mark, as a meter's first message does. It's `:in_order`, with its sequence number as its extended number, and the numbers that it skips aren't counted. It isn't a restart, and the earlier restart stays counted.
+
+Numbers alone can't always tell what happened, so distrust the losses around a `restarts` that you didn't expect:
+- A real outage that ends near the mark is hidden.
+- A step back up that isn't a return still counts as loss, unless it's a huge jump.
+- Stale messages can still count as a restart, and are then received a second time.
+- If `strays` keeps rising and `received` doesn't, a restart is going unconfirmed, and nothing is being measured.
+
+## Speed
+A message takes constant time, plus a step for each number that it skips, up to the size of the window. A restart, a return or `finish` takes a step for each bit of the window. With the defaults, bench/main.stet measured about 15 ns for a message in order, and about 320 ns after the widest gap.
 
 ## What's proved
-These hold of `Meter.new`, `record`, `totals`, `report` and `finish`, for any options and any arrivals. A run is the messages between two restarts, and a number is missing if its run hasn't received it. A stray or a message that's too late isn't received.
+These hold of `Meter.new`, `record`, `totals`, `report` and `finish`, for any options and any arrivals. A run lasts until a restart, a return or `finish`, and a number is missing if its run hasn't received it. A stray or a message that's too late isn't received.
 - The three sums above hold in every total and every change. `expected` grows by just as much as the observed range, and the total `pending` is how many numbers in the window are missing.
 - A late arrival inside the window fills its hole and counts as reordered. No number is received twice in a run. Each message is counted as what `record` says that it was, and a jump that isn't confirmed becomes a stray.
 - A reordered message's displacement is how far it's behind the highest number, which is at least 1 and less than `window`. No other message has any.
-- A number becomes lost exactly when it's still missing as it leaves the window, or as its run ends by a restart or `finish`. The total `lost` never falls.
+- A number becomes lost exactly when it's still missing as it leaves the window, or as its run ends. The total `lost` never falls.
 - A loss whose neighbors were both received is a single loss, and a longer gap is one burst of its full length. Either is counted when the number after it leaves the window or the run ends, and is in `open_losses` until then.
 - A restart happens exactly when a huge jump is held and the number after it arrives. That call counts none of the numbers that the jump skips, and only the old run's pending holes become lost. This doesn't show that the sender really restarted, and the new run knows nothing of what the old one received.
-- Jitter follows the integer formula in RFC 3550's appendix A.8, in microseconds, and only a received message moves it. At a restart it carries over, and the confirming message is compared with the jump's first copy. It never moves away from the latest change in transit time, or past it.
+- The mark and returns follow the rules above. A return adds just itself to `expected` and `received`, and only the ended run's pending holes become lost.
+- If the arrival just after a restart is the number after the ended run's highest, that call loses nothing, and if it's in order it leaves no hole. Longer stretches of stale messages are only tested.
+- Jitter follows the integer formula in RFC 3550's appendix A.8, in microseconds, and only a received message moves it. At a restart it carries over, and the confirming message is compared with the jump's first copy. A return leaves it as it was, and the next received message is compared with the return. It never moves away from the latest change in transit time, or past it.
 - A report's change is its total less the last report's total, except that each `max_` field is the largest since that report. In a total it's the largest of all.
 - `Meter.new` accepts just the options where `1 <= window <= max_behind`, `max_ahead >= 1` and `max_behind + max_ahead < modulus <= 2^32`.
 - `record` fails only for a number that's out of range, and then changes nothing.
 
-Each rule is proved for one call, from any state that a meter can be in. rules.stet and history.stet have the exact words.
+Each rule is proved from any state that a meter can be in. rules.stet and history.stet have the exact words for one call, and proved.stet for several in a row.
 
 ## What's only tested
 - Whole streams, in which every field of every report is compared with a model that remembers every message.
-- That the meter finds just the losses and copies that a made-up link made, when its delays fit in the window.
+- That the meter finds just the losses and copies that a made-up link made, when its delays fit in the window, and just the losses when it replays stretches of old messages.
 - `loss_rate()`, the two means, the default options, and which reason is given for options that are refused.
 - That jitter stays within a microsecond of the RFC's formula in real numbers.
-- That a meter's memory stays at a bit for each number in its window, through gaps, strays and restarts, with at most as much again in spare room. The proofs only show that no bit is set beyond the window.
+- That a meter's memory stays at a bit for each number in its window, through gaps, strays, restarts and returns, with at most as much again in spare room. The proofs only show that no bit is set beyond the window.
 
 ## What's checked at run time
 The proofs are about calls that return, and don't rule out a panic. Overflow would panic. The counts have 64 bits, which takes two billion of the largest jumps that any options allow. A difference between times doesn't overflow, but stops at about 36,000 years, as any Duration does.

@@ -39,11 +39,11 @@ internal fn Jitter.add(edit self, transit: Duration) {
 }
 
 // Measures the next change from this transit time. A sender that restarts may have reset its clock,
-// and that step isn't jitter.
-internal fn Jitter.rebase(edit self, transit: Duration) { @last_transit = transit }
+// and that step isn't jitter. With none, the next message is compared with nothing, like the first.
+internal fn Jitter.rebase(edit self, transit: Duration?) { @last_transit = transit }
 
 // Whether this is the earlier estimate, moved as the RFC says by the change from one transit time
-// to the next. The very first message has nothing to be compared with.
+// to the next. The very first message, or a return, has nothing to be compared with.
 internal spec fn Jitter.has_measured(
   self,
   previous: Duration?,

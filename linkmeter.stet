@@ -79,6 +79,7 @@ pub fn Meter.record(edit self, sequence: Int, sent: Duration, arrived: Duration)
   claim if succeeds { arrival.starts_range(result, @sender, @recent) }
   claim if succeeds { arrival.waits_for_confirmation(result, @sender, @recent) }
   claim if succeeds { arrival.ignores_skipped_numbers(result, @sender, @recent) }
+  claim if succeeds { arrival.marks_ended_run(result, @sender) }
   claim if succeeds { arrival.follows_range(result, @sender, @recent) }
   claim if succeeds { arrival.fills_its_hole(result, @sender, @recent) }
   claim if succeeds { arrival.is_counted_as(result, @sender, @recent) }

@@ -77,6 +77,18 @@ internal fn Options.after(self, sequence: Int) -> Int {
   if sequence == @modulus - 1 { 0 } else { sequence + 1 }
 }
 
+// Returns the first extended number above highest that has the same sequence number as other.
+internal fn Options.next_like(self, other: Int, highest: Int) -> Int {
+  require @problem() is none
+  claim @is_next_like(result, other, highest)
+
+  highest + 1 + (other - highest - 1).floor_mod(@modulus)
+}
+
+internal spec fn Options.is_next_like(self, number: Int, other: Int, highest: Int) -> Bool {
+  highest < number <= highest + @modulus and @wrapped(number) == @wrapped(other)
+}
+
 // Whether an extended number wraps to this sequence number.
 internal spec fn Options.is_sent_as(self, number: Int, sequence: Int) -> Bool {
   @wrapped(number) == sequence
@@ -97,5 +109,12 @@ internal proof fn steps_back_together(options: Options, number: Int, jump: Int, 
   require 0 <= jump < options.modulus
   claim if options.is_sent_as(number, sequence) and options.is_sent_as(jump + 1, sequence) {
     options.is_sent_as(number - 1, jump)
+  }
+}
+
+// Two numbers that are sent alike still are after the same step.
+internal proof fn steps_together(options: Options, one: Int, other: Int, step: Int) {
+  claim if options.wrapped(one) == options.wrapped(other) {
+    options.wrapped(one + step) == options.wrapped(other + step)
   }
 }

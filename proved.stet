@@ -2,6 +2,7 @@
 // avoids it. This file is only here for its proofs.
 
 import ./counts { Counts }
+import ./options { steps_together }
 import ./stream { Stream }
 
 // If the old numbers carry on just after a restart, then it was only stale messages. The step back
@@ -13,7 +14,22 @@ pub fn carrying_on_loses_nothing(edit stream: Stream, stale: Int, transits: [Dur
 
   live = stream.current?.highest else return true
   var restart = Counts {}, step = Counts {}
-  if stream.record(stale, transits[0], edit restart) is not :restarted(_) { return true }
+  spec options = stream.options
+  :restarted(highest) = stream.record(stale, transits[0], edit restart) else return true
+
+  // The jump was huge, so the mark is more than max_behind above it.
+  spec mark = stream.mark else highest
+  proof steps_together(options, mark, live, highest - 1 - mark)
+  prove not options.can_mean(live, highest - 1, live + (highest - 1 - mark))
+  prove mark - (highest - 1) > options.max_behind
+  proof steps_together(options, mark, live, 1)
+  prove options.is_sent_as(mark + 1, (live + 1) % options.modulus)
+  prove every number: Int {
+    if number > highest + 1 and options.can_mean(highest, (live + 1) % options.modulus, number) {
+      number == mark + 1
+    }
+  }
+
   outcome = stream.record((live + 1) % stream.options.modulus, transits[1], edit step)
   step.lost == 0 and (outcome is not :in_order(_) or step.pending == 0)
 }

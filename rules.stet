@@ -5,14 +5,19 @@ part of stream
 // A message, with the stream and the counts that it finds. Each rule is given what it left.
 internal spec data Arrival { sequence: Int, transit: Duration, before: Stream, counted: Counts }
 
-// The first arrival is the whole range.
+spec fn Arrival.is_return(self) -> Bool {
+  @before.returns_at(@sequence) and not @before.is_confirmed_by(@sequence)
+}
+
+// The first arrival is the whole range, and so is a return. What a return skips is never counted,
+// and only the ended run's holes are lost.
 internal spec fn Arrival.starts_range(
   self,
   outcome: Outcome,
   after: Stream,
   counts: Counts,
 ) -> Bool {
-  if @before.current is none {
+  if @before.current is none or @is_return() {
     outcome is :in_order(number)
       and number == @sequence
       and after.current is some(run)
@@ -20,7 +25,7 @@ internal spec fn Arrival.starts_range(
       and run.highest == @sequence
       and counts.expected == @counted.expected + 1
       and counts.received == @counted.received + 1
-      and counts.lost == @counted.lost
+      and counts.lost == @counted.lost + @before.hole_count()
   }
 }
 
@@ -65,15 +70,29 @@ internal spec fn Arrival.ignores_skipped_numbers(
   }
 }
 
-// Any other arrival goes to the run, under the number that it stands for. So expected grows by as
-// much as the observed range does.
+// A restart marks where the ended run stopped. A run that begins any other way has no mark, and a
+// mark stays as it is for as long as its run lasts.
+internal spec fn Arrival.marks_ended_run(self, outcome: Outcome, after: Stream) -> Bool {
+  if outcome is :restarted(highest) {
+    @before.current is some(ended)
+      and after.mark is some(mark)
+      and @before.options.is_next_like(mark, ended.highest, highest)
+  } else if @before.current is none or @is_return() {
+    after.mark is none
+  } else {
+    after.mark == @before.mark
+  }
+}
+
+// An arrival that's no huge jump, and begins no run, goes to the current one under the number that
+// it stands for. So expected grows by as much as the observed range does.
 internal spec fn Arrival.follows_range(
   self,
   outcome: Outcome,
   after: Stream,
   counts: Counts,
 ) -> Bool {
-  if @before.current is some(earlier) and outcome is not :restarted(_) {
+  if @before.current is some(earlier) and outcome is not :restarted(_) and not @is_return() {
     after.current is some(run) and every number: Int {
       if @before.options.can_mean(earlier.highest, @sequence, number) {
         run.has_recorded(number, outcome, counts, earlier, @counted)
@@ -135,7 +154,7 @@ internal spec fn Arrival.measures_displacement(self, outcome: Outcome, counts: C
 
 // Only a received message moves the estimate of jitter. It's compared with the one received before
 // it, which at a restart is the jump. So the estimate carries over, and the clock's step is left
-// out.
+// out. The first arrival and a return are compared with nothing, and leave the estimate as it was.
 internal spec fn Arrival.measures_jitter(
   self,
   outcome: Outcome,
@@ -144,6 +163,8 @@ internal spec fn Arrival.measures_jitter(
 ) -> Bool {
   previous = if outcome is :restarted(_) {
     @before.jump?.transit
+  } else if @before.current is none or @is_return() {
+    none
   } else {
     @before.jitter.last_transit
   }
@@ -167,15 +188,15 @@ internal spec fn Arrival.keeps_times_of_jump(self, after: Stream) -> Bool {
   }
 }
 
-// Losses are settled by the numbers that leave the window, and by no others. At a restart, the
-// rest of the old run leaves it.
+// Losses are settled by the numbers that leave the window, and by no others. At a restart or a
+// return, the rest of the old run leaves it.
 internal spec fn Arrival.settles_losses(
   self,
   outcome: Outcome,
   after: Stream,
   counts: Counts,
 ) -> Bool {
-  if outcome is not :restarted(_) and @before.current is some(earlier) {
+  if outcome is not :restarted(_) and not @is_return() and @before.current is some(earlier) {
     after.current is some(run)
       and run.history().has_settled(earlier.oldest(), run.oldest(), counts, @counted)
   } else {

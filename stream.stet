@@ -1,4 +1,5 @@
-// Follows one sender: extends its numbers, watches for restarts and times its messages.
+// Follows one sender: extends its numbers, watches for restarts and returns, and times its
+// messages.
 
 part rules
 
@@ -13,6 +14,9 @@ type Jump { sequence: Int, transit: Duration }
 internal type Stream {
   internal readonly options: Options,
   internal readonly current: Run? = none,
+  // If a restart began the current run, this is where the run before it stopped, in the current
+  // run's extended numbers.
+  internal readonly mark: Int? = none,
   jump: Jump? = none,
   internal readonly jitter: Jitter = Jitter.new(),
 } where options.problem() is none
@@ -37,6 +41,7 @@ internal fn Stream.record(
   claim arrival.starts_range(result, self, counts)
   claim arrival.waits_for_confirmation(result, self, counts)
   claim arrival.ignores_skipped_numbers(result, self, counts)
+  claim arrival.marks_ended_run(result, self)
   claim arrival.follows_range(result, self, counts)
   claim arrival.fills_its_hole(result, self, counts)
   claim arrival.is_counted_as(result, self, counts)
@@ -87,17 +92,33 @@ fn Stream.place(edit self, sequence: Int, transit: Duration, edit counts: Counts
     @reject_jump(edit counts)
   }
 
-  edit current = @current else {
-    @current = Run.start(sequence, @options.window, edit counts)
-    return :in_order(sequence)
-  }
-
+  edit current = @current else return @begin_at(sequence, edit counts)
   number = @options.extend(current.highest, sequence) else {
     @jump = Jump { sequence, transit }
     return :held
   }
 
+  if is_return(number, current.highest, @mark, @options.window) {
+    return @begin_at(sequence, edit counts)
+  }
+
   current.record(number, edit counts)
+}
+
+// Whether number steps back up to about where the run before stopped.
+fn is_return(number: Int, highest: Int, mark: Int?, window: Int) -> Bool {
+  number - highest > window and mark is some(stopped) and (number - stopped).abs() <= window
+}
+
+// Begins a run with one message, which is the stream's first or a return.
+fn Stream.begin_at(edit self, sequence: Int, edit counts: Counts) -> Outcome {
+  proved require @is_valid()
+
+  @mark = none
+  @jitter.rebase(none)
+  @finish_run(edit counts)
+  @current = Run.start(sequence, @options.window, edit counts)
+  :in_order(sequence)
 }
 
 // Begins a new run with the jump and the number that confirmed it.
@@ -107,6 +128,7 @@ fn Stream.restart_at(edit self, jump: Jump, edit counts: Counts) -> Outcome {
   @jump = none
   counts.held -= 1
   counts.restarts += 1
+  @mark = @current.map(ended => @options.next_like(ended.highest, jump.sequence + 1))
   @jitter.rebase(jump.transit)
   @finish_run(edit counts)
   var next = Run.start(jump.sequence, @options.window, edit counts)
@@ -156,6 +178,15 @@ internal spec fn Stream.holds(self, sequence: Int) -> Bool {
 
 internal spec fn Stream.is_confirmed_by(self, sequence: Int) -> Bool {
   @jump is some(jump) and @options.is_sent_as(jump.sequence + 1, sequence)
+}
+
+// Whether sequence is a return. It's no huge jump, so there's a number that it can mean.
+spec fn Stream.returns_at(self, sequence: Int) -> Bool {
+  @current is some(run) and @mark is some(mark) and any number: Int {
+    @options.can_mean(run.highest, sequence, number)
+      and number > run.highest + @options.window
+      and mark - @options.window <= number <= mark + @options.window
+  }
 }
 
 internal spec fn Stream.hole_count(self) -> Int {

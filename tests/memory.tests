@@ -70,6 +70,22 @@ test "each restart asks for as much memory as the one before" {
   expect costs.all(cost => cost == costs[0])
 }
 
+test "a meter holds no more memory after many returns" {
+  var meter = Meter.new()
+  for nth in 1..=1_000 {
+    live = nth * 1_000
+    for number in [live, live - 500, live - 499, live + 1, live + 100] {
+      _ = meter.record(number % 65_536, 0s, 0s)
+    }
+
+    expect heap_size(meter) == 8
+  }
+
+  // Only the two stale numbers of each round are counted a second time.
+  totals = meter.totals()
+  expect totals.restarts == 1_000 and totals.expected == 999_101 + 2 * 1_000
+}
+
 // A copy has none of the spare room that the bits get as they grow, so heap_size can't see it.
 test "with its spare room, a run takes at most two bits for each number in its window" {
   window = each(1, 64, 65, 200, 1_025)

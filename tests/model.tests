@@ -12,6 +12,9 @@ type Model {
   options: Options,
   // The messages that were received in each run, under their extended numbers.
   runs: List<List<Message>> = [],
+  // The positions of the runs that a return began.
+  returns: List<Int> = [],
+  mark: Int? = none,
   held: Message? = none,
   outcomes: List<Outcome> = [],
   displacements: List<Int> = [],
@@ -32,6 +35,10 @@ fn Model.judge(edit self, sequence: Int, transit: Duration) -> Outcome {
   if @held?.number == sequence { return :duplicate(sequence) }
   if @held.take() is some(jump) {
     if (jump.number + 1) % @options.modulus == sequence {
+      stopped = highest_of(@runs[@runs.size - 1].map(message => message.number))
+      var mark = jump.number + 2
+      while mark % @options.modulus != stopped % @options.modulus { mark += 1 }
+      @mark = mark
       @runs.push([jump, Message { number: jump.number + 1, transit }])
       return :restarted(jump.number + 1)
     }
@@ -49,6 +56,14 @@ fn Model.judge(edit self, sequence: Int, transit: Duration) -> Outcome {
   highest = highest_of(numbers)
   for number in highest - @options.max_behind..=highest + @options.max_ahead {
     if number.floor_mod(@options.modulus) != sequence { continue }
+    is_near_mark = @mark is some(mark) and max(number - mark, mark - number) <= @options.window
+    if is_near_mark and number > highest + @options.window {
+      @mark = none
+      @returns.push(@runs.size)
+      @runs.push([Message { number: sequence, transit }])
+      return :in_order(sequence)
+    }
+
     if number <= highest - @options.window { return :too_late(number) }
     if numbers.has(number) { return :duplicate(number) }
     run.push(Message { number, transit })
@@ -66,11 +81,12 @@ fn Model.finish(edit self) {
   @is_finished = true
 }
 
-// Returns the estimate of jitter after each received message that followed another in its run. The
-// arithmetic is that of RFC 3550's appendix A.8, in microseconds.
+// Returns the estimate of jitter after each received message that followed another in its run, and
+// after each return. The arithmetic is that of RFC 3550's appendix A.8, in microseconds.
 fn Model.estimates(self) -> List<Duration> {
   var estimates = List<Duration>(), jitter = 0
-  for run in @runs {
+  for position, run in @runs {
+    if @returns.has(position) { estimates.push(((jitter + 8) >> 4) * 1us) }
     for at in 1..run.size {
       jitter += (run[at].transit - run[at - 1].transit).micros().abs() - ((jitter + 8) >> 4)
       estimates.push(((jitter + 8) >> 4) * 1us)
@@ -113,7 +129,7 @@ fn Model.totals(self) -> Counts {
     too_late: @outcomes.count(outcome => outcome is :too_late(_)),
     strays: @strays,
     held: if @held is none { 0 } else { 1 },
-    restarts: max(@runs.size - 1, 0),
+    restarts: @outcomes.count(outcome => outcome is :restarted(_)),
     reordered: @displacements.size,
     displacement_sum: @displacements.sum(),
     max_displacement: @displacements.max() else 0,

@@ -6,7 +6,7 @@ import ./helpers { numbers, total_of }
 
 test "two stale numbers in a row read as a restart, unless max_behind covers them" {
   stale_pair = [1_000, 1_001, 800, 801, 1_002]
-  expect total_of(stale_pair) is Counts { restarts: 1, lost: 200, .. }
+  expect total_of(stale_pair) is Counts { restarts: 1, lost: 0, .. }
   expect total_of(stale_pair, Options { max_behind: 500 })
     is Counts { restarts: 0, lost: 0, too_late: 2, .. }
 }
