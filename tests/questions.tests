@@ -11,18 +11,6 @@ test "two stale numbers in a row read as a restart, unless max_behind covers the
     is Counts { restarts: 0, lost: 0, too_late: 2, .. }
 }
 
-test "a restart isn't confirmed while each message is followed by a copy of the one before" {
-  sent = numbers(0, 100) + numbers(40_000, 41_000)
-  var sequences: List<Int> = [sent[0]]
-  for at in 1..sent.size { sequences.extend([sent[at], sent[at - 1]]) }
-  expect total_of(sequences) is Counts { expected: 100, restarts: 0, strays: 1_999, .. }
-}
-
-test "a restart isn't confirmed while every pair is swapped" {
-  sequences = numbers(0, 100) + numbers(40_000, 41_000).map(number => number ^ 1)
-  expect total_of(sequences) is Counts { expected: 100, restarts: 0, strays: 1_000, .. }
-}
-
 test "a message that overtakes a restart's first two is a stray, and its number is lost" {
   expect total_of([0, 40_002, 40_000, 40_001, 40_003])
     is Counts { restarts: 1, strays: 1, lost: 1, .. }

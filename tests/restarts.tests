@@ -1,5 +1,5 @@
-import linkmeter { Counts }
-import ./helpers { deliver, meter_after }
+import linkmeter { Counts, Options }
+import ./helpers { deliver, meter_after, numbers, total_of }
 
 test "a huge jump is a restart once the next number confirms it" {
   jump = each(73, 150, 43, 255)  // Just too far ahead, far off, just too far behind, and the last.
@@ -46,4 +46,26 @@ test "a burst doesn't carry over a restart" {
 
 test "a jump at the end of the stream is a stray" {
   expect meter_after([50, 150]).finish().total is Counts { expected: 1, strays: 1, held: 0, .. }
+}
+
+test "a restart is confirmed though each message is followed by a copy of the one before" {
+  sent = numbers(0, 100) + numbers(40_000, 41_000)
+  var meter = meter_after([sent[0]], Options {})
+  for at in 1..sent.size {
+    outcome = deliver(edit meter, sent[at])
+    expect (outcome is :restarted(_)) == (sent[at] == 40_002)
+    _ = deliver(edit meter, sent[at - 1])
+  }
+
+  total = meter.finish().total
+  expect total is Counts { expected: 1_099, received: 1_099, lost: 0, restarts: 1, .. }
+  expect total is Counts { arrivals: 2_199, duplicates: 1_098, strays: 2, .. }
+}
+
+test "a restart is confirmed though every pair is swapped" {
+  total = total_of(numbers(0, 100) + numbers(40_000, 41_000).map(number => number ^ 1))
+  expect total is Counts { expected: 1_099, received: 1_098, reordered: 498, restarts: 1, .. }
+
+  // The loss is the stray 40,003.
+  expect total is Counts { strays: 2, lost: 1, .. }
 }
