@@ -33,3 +33,19 @@ pub fn carrying_on_loses_nothing(edit stream: Stream, stale: Int, transits: [Dur
   outcome = stream.record((live + 1) % stream.options.modulus, transits[1], edit step)
   step.lost == 0 and (outcome is not :in_order(_) or step.pending == 0)
 }
+
+// A restart is found even if up to three other huge jumps, such as copies or overtakers from the
+// sender's new run, come between a jump and the number after it.
+pub fn restart_is_found(edit stream: Stream, jump: Int, between: [Int], transit: Duration) -> Bool {
+  require between.size <= 3
+  proved require stream.is_valid() and every other in between { stream.is_huge_jump(other) }
+  claim result
+
+  var counts = Counts {}
+  if stream.record(jump, transit, edit counts) is not :held { return true }
+  for other in between {
+    if stream.record(other, transit, edit counts) is :restarted(_) { return true }
+  }
+
+  stream.record((jump + 1) % stream.options.modulus, transit, edit counts) is :restarted(_)
+}

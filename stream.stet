@@ -167,7 +167,7 @@ internal spec fn Stream.is_valid(self) -> Bool {
   }
 }
 
-spec fn Stream.is_huge_jump(self, sequence: Int) -> Bool {
+internal spec fn Stream.is_huge_jump(self, sequence: Int) -> Bool {
   @current is some(run)
     and every number: Int { not @options.can_mean(run.highest, sequence, number) }
 }

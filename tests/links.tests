@@ -3,7 +3,7 @@
 
 import linkmeter { Meter, Options }
 import random
-import ./helpers { deliver }
+import ./helpers { deliver, numbers }
 
 data Delivery { number: Int, tick: Int }
 
@@ -97,4 +97,55 @@ test "a link that replays old messages is charged with just what it dropped" (se
 
   total = meter.finish().total
   expect total.lost == dropped and total.received == total.arrivals
+}
+
+// Returns the positions 0..count as a link delivers them when it swaps some pairs, or all of them.
+fn with_swaps(count: Int, edit rng: random.Rng) -> List<Int> {
+  var positions = numbers(0, count)
+  rarity = 1 + rng.below(3)
+  for at in 1..count by 2 {
+    if rng.below(rarity) == 0 { positions.swap(at - 1, at) }
+  }
+
+  positions
+}
+
+// The same, when it follows each message with one to three copies of recent ones.
+fn with_copies(count: Int, edit rng: random.Rng) -> List<Int> {
+  var positions: List<Int> = [0]
+  for position in 1..count {
+    positions.push(position)
+    for _ in 0..=rng.below(3) { positions.push(max(position - 1 - rng.below(2), 0)) }
+  }
+
+  positions
+}
+
+test "it goes on measuring after a restart, on a link that swaps or copies" (seed: Int) {
+  options = each(
+    Options {},
+    Options { modulus: 256, window: 32, max_behind: 64, max_ahead: 127 },
+    Options { modulus: 1 << 32 },
+  )
+
+  // The sender restarts after 100 messages, and its next ten are all huge jumps.
+  var rng = random.new(seed), meter = Meter.new(options), seen = Set<Int>()
+  first = rng.below(options.modulus)
+  room = options.modulus - options.max_ahead - options.max_behind - 10
+  skipped = options.max_ahead + rng.below(room)
+  link = if each(true, false) { with_swaps(200, edit rng) } else { with_copies(200, edit rng) }
+  for position in link {
+    number = first + position + (if position < 100 { 0 } else { skipped })
+    outcome = deliver(edit meter, number % options.modulus)
+
+    // Finding the restart may cost its first four messages, but no others.
+    if not seen.has(position) and position is not 100..=103 {
+      expect outcome is :in_order(_) | :reordered(_)
+    }
+
+    seen.add(position)
+  }
+
+  total = meter.finish().total
+  expect total.restarts == 1 and total.expected <= 200
 }
