@@ -1,17 +1,16 @@
 # Notes
 
 ## Open questions about the spec
-tests/questions.tests has examples of the first two.
+tests/questions.tests has examples of the first.
 
-- **How soon must a restart be confirmed?** We take it to be by the very next arrival, apart from repeats of the jump itself. Otherwise two strays that came hours apart could add up to a restart. But if the link swaps every pair, or follows each message with a copy of an earlier one, a restart is never confirmed, and every message is a stray until the numbers come round to the old run's. Also, a message that overtakes a restart's first two is a stray, and its number can then be lost. The meter could instead hold a few jumps, and let the number after any of them confirm it.
 - **What is a huge jump?** The spec gives no size. The defaults are RFC 3550's, more than 3,000 ahead or 100 behind, and both are options. So an outage of 3,000 messages or more reads as a restart and not as loss. Any smaller jump is believed at once. If it's ahead, what it skips is lost, even if it was a restart or one wrong number. If it's a restart that's behind, its messages read as late or as duplicates until they pass the old highest number.
 - **What about a message that comes after its hole has left the window?** The meter can no longer tell it from a duplicate. We count it as too late, and its number stays lost.
 
 ## Rules that must always hold
-1. Every number in the observed range is exactly one of received, pending or lost.
+1. Every number in the observed range is exactly one of received, pending or lost. Every message is exactly one of received, a duplicate, too late, a stray or held.
 2. A late message inside the window fills its hole and counts as reordered. No number is received twice in a run.
 3. A number isn't called lost until it leaves the window or its run ends, and a loss is never taken back.
-4. A huge jump is a restart only once the next number confirms it. Neither a restart nor a return counts the numbers that it skips as lost.
+4. A restart is counted exactly when the number after a held jump arrives. Neither a restart nor a return counts the numbers that it skips as lost.
 5. The changes in all the reports add up to the totals, so nothing is reported twice or missed.
 6. Every lost number is a single loss, in one burst, or in the stretch of losses that hasn't ended yet.
 7. The meter's memory doesn't grow with the traffic.
@@ -19,7 +18,6 @@ tests/questions.tests has examples of the first two.
 ## Other rules
 - A burst is counted whole, in the report during which it ends, even if some of its losses were in earlier reports.
 - A restart settles the old run's pending holes as lost. A straggler from that run is then judged against the new one, and is usually a stray.
-- A repeat of a held jump is a duplicate, and neither confirms nor rejects it.
 - Jitter is taken over received messages only, in the order that they arrive. The estimate carries over a restart, but the step in the sender's clock is left out.
 - The range can grow downward: a message inside the window that's below the first one received counts as reordered, and the numbers between become pending.
 - A message that's behind the window and below the whole range is too late, and doesn't grow the range. So its number is neither expected nor lost.

@@ -62,9 +62,15 @@ In a `change`, `pending`, `held` and `open_losses` can be negative, and each `ma
 | `max_behind` | 100 | A number that's further behind the highest is a huge jump. It has to be at least `window`. |
 | `max_ahead` | 3,000 | A number that's further ahead is a huge jump. |
 
-A huge jump is held. If the next arrival is the number after it, the sender has restarted, and otherwise it was a stray. So set `max_behind` above the worst lateness that you expect, and `max_ahead` above the longest outage. Their sum has to be less than `modulus`, so for an 8-bit number you might write `Options { modulus: 256, window: 32, max_behind: 64, max_ahead: 127 }`.
+A huge jump is taken for a restart if the number after it follows, and otherwise for a stray. So set `max_behind` above the worst lateness that you expect, and `max_ahead` above the longest outage. Their sum has to be less than `modulus`, so for an 8-bit number you might write `Options { modulus: 256, window: 32, max_behind: 64, max_ahead: 127 }`.
 
 ## Restarts and returns
+A meter holds up to four different huge jumps, and `held` counts them. The first of these that fits decides an arrival:
+1. The number after any held jump confirms that jump, even if that number is itself held. That's a restart, and the other held jumps become strays.
+2. A repeat of a held jump is a duplicate. The jump keeps its first copy's times and age.
+3. Another huge jump is held. If four were held already, the oldest becomes a stray.
+4. Anything else makes every held jump a stray, as `finish` does, and is then counted as usual, or as a return.
+
 Stale messages from beyond `max_behind`, such as retransmissions, can look like a restart. So a restart leaves a *mark* where the ended run stopped: the first number above the new run's highest that has the same sequence number as the ended run's highest. A later restart replaces it.
 
 An arrival is a *return* if it isn't a huge jump, is more than `window` ahead of the highest number, and is at most `window` from the mark, on either side. It needs no confirmation. It ends the current run, whose pending holes become lost, and begins one with no mark, as a meter's first message does. It's `:in_order`, with its sequence number as its extended number, and the numbers that it skips aren't counted. It isn't a restart, and the earlier restart stays counted.
@@ -73,7 +79,8 @@ Numbers alone can't always tell what happened, so distrust the losses around a `
 - A real outage that ends near the mark is hidden.
 - A step back up that isn't a return still counts as loss, unless it's a huge jump.
 - Stale messages can still count as a restart, and are then received a second time.
-- If `strays` keeps rising and `received` doesn't, a restart is going unconfirmed, and nothing is being measured.
+- A stray's number can later be lost.
+- A restart goes unconfirmed if each jump becomes a stray before the number after it arrives, as when a link reverses every three messages. Then `strays` keeps rising and `received` doesn't.
 
 ## Speed
 A message takes constant time, plus a step for each number that it skips, up to the size of the window. A restart, a return or `finish` takes a step for each bit of the window. With the defaults, bench/main.stet measured about 15 ns for a message in order, and about 320 ns after the widest gap.
@@ -81,11 +88,12 @@ A message takes constant time, plus a step for each number that it skips, up to 
 ## What's proved
 These hold of `Meter.new`, `record`, `totals`, `report` and `finish`, for any options and any arrivals. A run lasts until a restart, a return or `finish`, and a number is missing if its run hasn't received it. A stray or a message that's too late isn't received.
 - The three sums above hold in every total and every change. `expected` grows by just as much as the observed range, and the total `pending` is how many numbers in the window are missing.
-- A late arrival inside the window fills its hole and counts as reordered. No number is received twice in a run. Each message is counted as what `record` says that it was, and a jump that isn't confirmed becomes a stray.
+- A late arrival inside the window fills its hole and counts as reordered. No number is received twice in a run. Each message is counted as what `record` says that it was.
 - A reordered message's displacement is how far it's behind the highest number, which is at least 1 and less than `window`. No other message has any.
 - A number becomes lost exactly when it's still missing as it leaves the window, or as its run ends. The total `lost` never falls.
 - A loss whose neighbors were both received is a single loss, and a longer gap is one burst of its full length. Either is counted when the number after it leaves the window or the run ends, and is in `open_losses` until then.
-- A restart happens exactly when a huge jump is held and the number after it arrives. That call counts none of the numbers that the jump skips, and only the old run's pending holes become lost. This doesn't show that the sender really restarted, and the new run knows nothing of what the old one received.
+- Jumps are held, repeated and made strays by the four rules above. If the number after a newly held jump arrives with at most three other huge jumps between them, and nothing else, a restart is found.
+- A restart happens exactly when the number after a held jump arrives. That call counts none of the numbers that the jump skips, and only the old run's pending holes become lost. This doesn't show that the sender really restarted, and the new run knows nothing of what the old one received.
 - The mark and returns follow the rules above. A return adds just itself to `expected` and `received`, and only the ended run's pending holes become lost.
 - If the arrival just after a restart is the number after the ended run's highest, that call loses nothing, and if it's in order it leaves no hole. Longer stretches of stale messages are only tested.
 - Jitter follows the integer formula in RFC 3550's appendix A.8, in microseconds, and only a received message moves it. At a restart it carries over, and the confirming message is compared with the jump's first copy. A return leaves it as it was, and the next received message is compared with the return. It never moves away from the latest change in transit time, or past it.
@@ -98,9 +106,10 @@ Each rule is proved from any state that a meter can be in. rules.stet and histor
 ## What's only tested
 - Whole streams, in which every field of every report is compared with a model that remembers every message.
 - That the meter finds just the losses and copies that a made-up link made, when its delays fit in the window, and just the losses when it replays stretches of old messages.
+- That it goes on measuring after a restart, on a link that swaps pairs or follows each message with copies.
 - `loss_rate()`, the two means, the default options, and which reason is given for options that are refused.
 - That jitter stays within a microsecond of the RFC's formula in real numbers.
-- That a meter's memory stays at a bit for each number in its window, through gaps, strays, restarts and returns, with at most as much again in spare room. The proofs only show that no bit is set beyond the window.
+- That a meter's memory stays at a bit for each number in its window, through gaps, strays, restarts and returns, with at most as much again in spare room. The proofs only show that no bit is set beyond the window, and that at most four jumps are held.
 
 ## What's checked at run time
 The proofs are about calls that return, and don't rule out a panic. Overflow would panic. The counts have 64 bits, which takes two billion of the largest jumps that any options allow. A difference between times doesn't overflow, but stops at about 36,000 years, as any Duration does.

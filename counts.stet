@@ -14,14 +14,14 @@ pub data Counts {
 
   // Every message. This is always received + duplicates + too_late + strays + held.
   arrivals: Int = 0,
-  // Further copies of a number in the window, or of the jump that's held.
+  // Further copies of a number in the window, or of a jump that's held.
   duplicates: Int = 0,
   // Messages from behind the window. Each is a duplicate, a number that stays lost, or one from
   // below the observed range.
   too_late: Int = 0,
-  // Huge jumps that the next arrival didn't confirm.
+  // Huge jumps that are no longer held, and weren't confirmed.
   strays: Int = 0,
-  // This is 1 while a huge jump waits for the next arrival.
+  // Huge jumps that are waiting to be confirmed. A meter holds up to four.
   held: Int = 0,
 
   // Huge jumps that were confirmed.

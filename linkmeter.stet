@@ -86,7 +86,7 @@ pub fn Meter.record(edit self, sequence: Int, sent: Duration, arrived: Duration)
   claim if succeeds { arrival.measures_displacement(result, @recent) }
   claim if succeeds { arrival.settles_losses(result, @sender, @recent) }
   claim if succeeds { arrival.measures_jitter(result, @sender, @recent) }
-  claim if succeeds { arrival.keeps_times_of_jump(@sender) }
+  claim if succeeds { arrival.holds_newest_jumps(@sender) }
 
   modulus = @sender.options.modulus
   if not (0 <= sequence < modulus) { fail SequenceOutOfRange { sequence, modulus } }
@@ -114,7 +114,7 @@ pub fn Meter.report(edit self) -> Report {
 }
 
 // Returns the last report of a stream that has ended. No hole can be filled now, so all are lost,
-// and a jump that's held is a stray.
+// and each jump that's held is a stray.
 pub fn Meter.finish(take self) -> Report {
   claim result.total.adds_up() and result.total.has_changed_by(result.change, old @reported)
   claim result.total.pending == 0 and result.total.held == 0 and result.total.open_losses == 0

@@ -69,12 +69,12 @@ internal fn Options.extend(self, highest: Int, sequence: Int) -> Int? {
   none
 }
 
-// Returns the sequence number that a sender uses next.
-internal fn Options.after(self, sequence: Int) -> Int {
+// Returns the sequence number that a sender uses just before this one.
+internal fn Options.previous(self, sequence: Int) -> Int {
   require 0 <= sequence < @modulus
-  claim @is_sent_as(sequence + 1, result)
+  claim every other in 0..@modulus { @is_sent_as(other + 1, sequence) == (other == result) }
 
-  if sequence == @modulus - 1 { 0 } else { sequence + 1 }
+  if sequence == 0 { @modulus - 1 } else { sequence - 1 }
 }
 
 // Returns the first extended number above highest that has the same sequence number as other.

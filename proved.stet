@@ -43,7 +43,13 @@ pub fn restart_is_found(edit stream: Stream, jump: Int, between: [Int], transit:
 
   var counts = Counts {}
   if stream.record(jump, transit, edit counts) is not :held { return true }
-  for other in between {
+  for done, other in between {
+    invariant stream.is_valid() and counts.adds_up() and stream.options == old stream.options
+    invariant identical(stream.current, old stream.current)
+    invariant any at in max(stream.jumps.size - 1 - done, 0)..stream.jumps.size {
+      stream.jumps.oldest_first()[at].sequence == jump
+    }
+
     if stream.record(other, transit, edit counts) is :restarted(_) { return true }
   }
 

@@ -39,9 +39,7 @@ internal spec fn Arrival.waits_for_confirmation(
   is_restart = outcome is :restarted(_)
   is_restart == @before.is_confirmed_by(@sequence)
     and counts.restarts == @counted.restarts + Int(is_restart)
-    and every held: Int {
-      after.holds(held) == (held == @sequence and @before.is_huge_jump(held) and not is_restart)
-    }
+    and after.holds(@sequence) == (@before.is_huge_jump(@sequence) and not is_restart)
 }
 
 // What a huge jump skips is never counted, whether or not it's confirmed.
@@ -121,22 +119,22 @@ internal spec fn Arrival.fills_its_hole(
   }
 }
 
-// Each message is counted as what record says that it was. A jump becomes a stray when anything
-// comes but a repeat of it or its confirmation.
+// Each message is counted as what record says that it was. A jump that's no longer held is a
+// stray, unless it was confirmed.
 internal spec fn Arrival.is_counted_as(
   self,
   outcome: Outcome,
   after: Stream,
   counts: Counts,
 ) -> Bool {
-  is_repeat = @before.holds(@sequence)
-  is_stray = @before.held_count() == 1 and not is_repeat and outcome is not :restarted(_)
+  is_repeat = @before.holds(@sequence) and not @before.is_confirmed_by(@sequence)
+  released = @before.held_count() + Int(outcome is :held) - after.held_count()
   (outcome is :held) == (after.holds(@sequence) and not is_repeat)
     and (if is_repeat { outcome is :duplicate(number) and number == @sequence } else { true })
     and counts.reordered == @counted.reordered + Int(outcome is :reordered(_))
     and counts.duplicates == @counted.duplicates + Int(outcome is :duplicate(_))
     and counts.too_late == @counted.too_late + Int(outcome is :too_late(_))
-    and counts.strays == @counted.strays + Int(is_stray)
+    and counts.strays == @counted.strays + released - Int(outcome is :restarted(_))
 }
 
 // A reordered message is displaced by how far it's behind the highest number, which is at least 1
@@ -161,30 +159,33 @@ internal spec fn Arrival.measures_jitter(
   after: Stream,
   counts: Counts,
 ) -> Bool {
-  previous = if outcome is :restarted(_) {
-    @before.jump?.transit
+  is_measured = if outcome is :restarted(number) {
+    any jump in @before.jumps.oldest_first() {
+      jump.sequence == number - 1
+        and after.jitter.has_measured(jump.transit, @transit, @before.jitter)
+    }
   } else if @before.current is none or @is_return() {
-    none
+    after.jitter.has_measured(none, @transit, @before.jitter)
   } else {
-    @before.jitter.last_transit
+    after.jitter.has_measured(@before.jitter.last_transit, @transit, @before.jitter)
   }
 
   if outcome is :in_order(_) | :reordered(_) | :restarted(_) {
-    after.jitter.has_measured(previous, @transit, @before.jitter)
-      and counts.max_jitter == max(@counted.max_jitter, after.jitter.estimate())
+    is_measured and counts.max_jitter == max(@counted.max_jitter, after.jitter.estimate())
   } else {
     identical(after.jitter, @before.jitter) and counts.max_jitter == @counted.max_jitter
   }
 }
 
-// A jump keeps the times of its first copy.
-internal spec fn Arrival.keeps_times_of_jump(self, after: Stream) -> Bool {
-  if after.jump is some(jump) {
-    if @before.holds(@sequence) {
-      identical(after.jump, @before.jump)
-    } else {
-      jump.transit == @transit
-    }
+// The newest four different jumps are held, until a restart or an arrival that's no huge jump. Each
+// keeps the times and the age of its first copy.
+internal spec fn Arrival.holds_newest_jumps(self, after: Stream) -> Bool {
+  if @before.is_confirmed_by(@sequence) or not @before.is_huge_jump(@sequence) {
+    after.held_count() == 0
+  } else if @before.holds(@sequence) {
+    identical(after.jumps, @before.jumps)
+  } else {
+    after.jumps.has_added(Jump { sequence: @sequence, transit: @transit }, @before.jumps)
   }
 }
 

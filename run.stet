@@ -10,7 +10,7 @@ pub type Outcome =
   | reordered(Int)  // It came after a higher number, and still counts as received.
   | duplicate(Int)
   | too_late(Int)   // It's behind the window.
-  | held            // It's a huge jump, and the next arrival decides what it was.
+  | held            // It's a huge jump, and later arrivals decide what it was.
   | restarted(Int)  // It confirmed a restart. The new run begins with the number before it.
 
 // The observed range is lowest..=highest. The window ends at highest, and has no holes below

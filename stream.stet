@@ -5,11 +5,9 @@ part rules
 
 import ./counts { Counts }
 import ./jitter { Jitter }
+import ./jumps { Jump, Jumps }
 import ./options { Options, steps_back_together }
 import ./run { Outcome, Run }
-
-// A huge jump that's waiting to be confirmed.
-type Jump { sequence: Int, transit: Duration }
 
 internal type Stream {
   internal readonly options: Options,
@@ -17,7 +15,7 @@ internal type Stream {
   // If a restart began the current run, this is where the run before it stopped, in the current
   // run's extended numbers.
   internal readonly mark: Int? = none,
-  jump: Jump? = none,
+  internal readonly jumps: Jumps = Jumps.new(),
   internal readonly jitter: Jitter = Jitter.new(),
 } where options.problem() is none
 
@@ -47,7 +45,7 @@ internal fn Stream.record(
   claim arrival.is_counted_as(result, self, counts)
   claim arrival.measures_displacement(result, counts)
   claim arrival.settles_losses(result, self, counts)
-  claim arrival.measures_jitter(result, self, counts) and arrival.keeps_times_of_jump(self)
+  claim arrival.measures_jitter(result, self, counts) and arrival.holds_newest_jumps(self)
 
   prove every number: Int { not @takes_for_confirmation(number, sequence) } by {
     window_never_confirms(self, sequence, number)
@@ -58,7 +56,7 @@ internal fn Stream.record(
   match outcome {
     :duplicate(_) => counts.duplicates += 1
     :too_late(_) => counts.too_late += 1
-    :held => counts.held += 1
+    :held => {}  // Jumps.hold has counted it.
     :in_order(_) | :reordered(_) | :restarted(_) => {
       @jitter.add(transit)
       counts.max_jitter = max(counts.max_jitter, @jitter.estimate())
@@ -70,7 +68,7 @@ internal fn Stream.record(
 
 internal fn Stream.finish(edit self, edit counts: Counts) {
   proved require @is_valid()
-  claim @current is none and @jump is none and @is_in_step(counts, old self, old counts)
+  claim @current is none and @jumps.size == 0 and @is_in_step(counts, old self, old counts)
   claim counts.expected == old counts.expected and counts.received == old counts.received
   claim (old self).has_settled_run(counts, old counts)
   claim counts.has_same_reordering(old counts)
@@ -79,25 +77,29 @@ internal fn Stream.finish(edit self, edit counts: Counts) {
   claim counts.strays == old counts.strays + (old self).held_count()
   claim counts.duplicates == old counts.duplicates and counts.too_late == old counts.too_late
 
-  @reject_jump(edit counts)
+  @jumps.reject_all(edit counts)
   @finish_run(edit counts)
 }
 
 fn Stream.place(edit self, sequence: Int, transit: Duration, edit counts: Counts) -> Outcome {
+  require 0 <= sequence < @options.modulus
   proved require @is_valid()
 
-  if @jump is some(jump) {
-    if sequence == jump.sequence { return :duplicate(sequence) }
-    if sequence == @options.after(jump.sequence) { return @restart_at(jump, edit counts) }
-    @reject_jump(edit counts)
+  if @jumps.size > 0 {
+    if @jumps.find(@options.previous(sequence)) is some(jump) {
+      return @restart_at(jump, edit counts)
+    }
+
+    if @jumps.find(sequence) is not none { return :duplicate(sequence) }
   }
 
   edit current = @current else return @begin_at(sequence, edit counts)
   number = @options.extend(current.highest, sequence) else {
-    @jump = Jump { sequence, transit }
+    @jumps.hold(Jump { sequence, transit }, edit counts)
     return :held
   }
 
+  @jumps.reject_all(edit counts)
   if is_return(number, current.highest, @mark, @options.window) {
     return @begin_at(sequence, edit counts)
   }
@@ -107,7 +109,7 @@ fn Stream.place(edit self, sequence: Int, transit: Duration, edit counts: Counts
 
 // Whether number steps back up to about where the run before stopped.
 fn is_return(number: Int, highest: Int, mark: Int?, window: Int) -> Bool {
-  number - highest > window and mark is some(stopped) and (number - stopped).abs() <= window
+  mark is some(stopped) and number - highest > window and (number - stopped).abs() <= window
 }
 
 // Begins a run with one message, which is the stream's first or a return.
@@ -125,8 +127,7 @@ fn Stream.begin_at(edit self, sequence: Int, edit counts: Counts) -> Outcome {
 fn Stream.restart_at(edit self, jump: Jump, edit counts: Counts) -> Outcome {
   proved require @is_valid()
 
-  @jump = none
-  counts.held -= 1
+  @jumps.reject_others(edit counts)
   counts.restarts += 1
   @mark = @current.map(ended => @options.next_like(ended.highest, jump.sequence + 1))
   @jitter.rebase(jump.transit)
@@ -135,13 +136,6 @@ fn Stream.restart_at(edit self, jump: Jump, edit counts: Counts) -> Outcome {
   _ = next.record(jump.sequence + 1, edit counts)
   @current = next
   :restarted(jump.sequence + 1)
-}
-
-fn Stream.reject_jump(edit self, edit counts: Counts) {
-  if @jump.take() is not none {
-    counts.held -= 1
-    counts.strays += 1
-  }
 }
 
 fn Stream.finish_run(edit self, edit counts: Counts) {
@@ -157,13 +151,11 @@ internal spec fn Stream.is_valid(self) -> Bool {
     run.is_valid()
       and run.highest >= 0
       and run.window.size == @options.window
-      and (if @jump is some(jump) {
+      and every jump in @jumps.oldest_first() {
         0 <= jump.sequence < @options.modulus and @is_huge_jump(jump.sequence)
-      } else {
-        true
-      })
+      }
   } else {
-    @jump is none
+    @jumps.size == 0
   }
 }
 
@@ -172,12 +164,10 @@ internal spec fn Stream.is_huge_jump(self, sequence: Int) -> Bool {
     and every number: Int { not @options.can_mean(run.highest, sequence, number) }
 }
 
-internal spec fn Stream.holds(self, sequence: Int) -> Bool {
-  @jump is some(jump) and jump.sequence == sequence
-}
+internal spec fn Stream.holds(self, sequence: Int) -> Bool { @jumps.has(sequence) }
 
 internal spec fn Stream.is_confirmed_by(self, sequence: Int) -> Bool {
-  @jump is some(jump) and @options.is_sent_as(jump.sequence + 1, sequence)
+  any jump in @jumps.oldest_first() { @options.is_sent_as(jump.sequence + 1, sequence) }
 }
 
 // Whether sequence is a return. It's no huge jump, so there's a number that it can mean.
@@ -197,7 +187,7 @@ internal spec fn Stream.open_losses(self) -> Int {
   if @current is some(run) { run.open_losses } else { 0 }
 }
 
-internal spec fn Stream.held_count(self) -> Int { Int(@jump is not none) }
+internal spec fn Stream.held_count(self) -> Int { @jumps.size }
 
 // Whether counts has the losses of counted, and those of every number that's still in the window.
 internal spec fn Stream.has_settled_run(self, counts: Counts, counted: Counts) -> Bool {
@@ -231,7 +221,12 @@ proof fn window_never_confirms(stream: Stream, sequence: Int, number: Int) {
   require stream.is_valid()
   claim not stream.takes_for_confirmation(number, sequence)
 
-  if stream.current is some(run) and run.is_in_window(number) and stream.jump is some(jump) {
+  prove every jump in stream.jumps.oldest_first() {
+    if stream.options.is_sent_as(number, sequence)
+        and stream.options.is_sent_as(jump.sequence + 1, sequence) {
+      stream.options.is_sent_as(number - 1, jump.sequence)
+    }
+  } by {
     steps_back_together(stream.options, number, jump.sequence, sequence)
   }
 }

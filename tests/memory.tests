@@ -57,6 +57,16 @@ test "once its window has filled, a meter asks for no memory until the sender re
   expect totals.restarts == 0 and totals.strays > 100 and totals.reordered > 100
 }
 
+test "holding jumps asks for no memory" {
+  var meter = Meter.new()
+  _ = meter.record(0, 0s, 0s)
+  allocated = sim.bytes_allocated(() => {
+    for jump in 10_000..12_000 by 2 { _ = meter.record(jump, 0s, 0s) }
+  })
+
+  expect allocated == 0 and meter.totals().held == 4 and meter.totals().strays == 996
+}
+
 test "each restart asks for as much memory as the one before" {
   var meter = Meter.new(), costs = List<Int>()
   for nth in 0..1_000 {

@@ -15,7 +15,7 @@ type Model {
   // The positions of the runs that a return began.
   returns: List<Int> = [],
   mark: Int? = none,
-  held: Message? = none,
+  held: List<Message> = [],
   outcomes: List<Outcome> = [],
   displacements: List<Int> = [],
   strays: Int = 0,
@@ -32,30 +32,28 @@ fn Model.record(edit self, sequence: Int, transit: Duration) -> Outcome {
 }
 
 fn Model.judge(edit self, sequence: Int, transit: Duration) -> Outcome {
-  if @held?.number == sequence { return :duplicate(sequence) }
-  if @held.take() is some(jump) {
-    if (jump.number + 1) % @options.modulus == sequence {
-      stopped = highest_of(@runs[@runs.size - 1].map(message => message.number))
-      var mark = jump.number + 2
-      while mark % @options.modulus != stopped % @options.modulus { mark += 1 }
-      @mark = mark
-      @runs.push([jump, Message { number: jump.number + 1, transit }])
-      return :restarted(jump.number + 1)
-    }
-
-    @strays += 1
+  if @held.find_where(jump => (jump.number + 1) % @options.modulus == sequence) is some(at) {
+    jump = @held.remove(at)
+    @reject_held()
+    stopped = highest_of(@runs[@runs.size - 1].map(message => message.number))
+    var mark = jump.number + 2
+    while mark % @options.modulus != stopped % @options.modulus { mark += 1 }
+    @mark = mark
+    @runs.push([jump, Message { number: jump.number + 1, transit }])
+    return :restarted(jump.number + 1)
   }
 
+  if @held.any(jump => jump.number == sequence) { return :duplicate(sequence) }
   if @runs.is_empty() {
     @runs.push([Message { number: sequence, transit }])
     return :in_order(sequence)
   }
 
-  edit run = @runs[@runs.size - 1]
-  numbers = run.map(message => message.number)
+  numbers = @runs[@runs.size - 1].map(message => message.number)
   highest = highest_of(numbers)
   for number in highest - @options.max_behind..=highest + @options.max_ahead {
     if number.floor_mod(@options.modulus) != sequence { continue }
+    @reject_held()
     is_near_mark = @mark is some(mark) and max(number - mark, mark - number) <= @options.window
     if is_near_mark and number > highest + @options.window {
       @mark = none
@@ -66,18 +64,28 @@ fn Model.judge(edit self, sequence: Int, transit: Duration) -> Outcome {
 
     if number <= highest - @options.window { return :too_late(number) }
     if numbers.has(number) { return :duplicate(number) }
-    run.push(Message { number, transit })
+    @runs[@runs.size - 1].push(Message { number, transit })
     if number > highest { return :in_order(number) }
     @displacements.push(highest - number)
     return :reordered(number)
   }
 
-  @held = Message { number: sequence, transit }
+  if @held.size == 4 {
+    _ = @held.remove(0)
+    @strays += 1
+  }
+
+  @held.push(Message { number: sequence, transit })
   :held
 }
 
+fn Model.reject_held(edit self) {
+  @strays += @held.size
+  @held.clear()
+}
+
 fn Model.finish(edit self) {
-  if @held.take() is not none { @strays += 1 }
+  @reject_held()
   @is_finished = true
 }
 
@@ -128,7 +136,7 @@ fn Model.totals(self) -> Counts {
     duplicates: @outcomes.count(outcome => outcome is :duplicate(_)),
     too_late: @outcomes.count(outcome => outcome is :too_late(_)),
     strays: @strays,
-    held: if @held is none { 0 } else { 1 },
+    held: @held.size,
     restarts: @outcomes.count(outcome => outcome is :restarted(_)),
     reordered: @displacements.size,
     displacement_sum: @displacements.sum(),

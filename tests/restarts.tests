@@ -21,11 +21,11 @@ test "a lone jump leaves the run as it was" {
   expect meter.totals() is Counts { expected: 3, received: 3, strays: 1, held: 0, .. }
 }
 
-test "a confirmation has to come next" {
+test "a confirmation has to come before any message of the old run" {
   expect meter_after([50, 150, 51, 151]).totals() is Counts { restarts: 0, strays: 1, held: 1, .. }
 }
 
-test "a jump that isn't consecutive takes the place of the one before" {
+test "a jump that isn't consecutive is held beside the one before" {
   var meter = meter_after([50, 150])
   expect deliver(edit meter, 152) == :held
   expect deliver(edit meter, 153) == :restarted(153)
@@ -68,4 +68,25 @@ test "a restart is confirmed though every pair is swapped" {
 
   // The loss is the stray 40,003.
   expect total is Counts { strays: 2, lost: 1, .. }
+}
+
+test "the number after any of four held jumps confirms it, and the others are strays" {
+  expect total_of([0, 10_000, 20_000, 30_000, 40_000, each(10_001, 20_001, 30_001, 40_001)])
+    is Counts { restarts: 1, received: 3, strays: 3, .. }
+}
+
+test "a fifth jump makes the oldest a stray, even if that was just repeated" {
+  meter = meter_after([0, 10_000, 20_000, 30_000, 40_000, 10_000, 50_000, 10_001], Options {})
+  expect meter.totals() is Counts { restarts: 0, duplicates: 1, held: 4, strays: 2, .. }
+  expect meter.finish().total is Counts { restarts: 0, duplicates: 1, held: 0, strays: 6, .. }
+}
+
+test "a message of the old run makes every held jump a stray" {
+  expect total_of([0, 10_000, 20_000, 1, 10_001])
+    is Counts { restarts: 0, received: 2, strays: 3, .. }
+}
+
+test "a number confirms a jump even if it's held itself" {
+  expect total_of([0, 40_001, 40_000, 40_001])
+    is Counts { restarts: 1, received: 3, strays: 1, duplicates: 0, .. }
 }

@@ -45,7 +45,8 @@ test "a repeat of a held jump doesn't replace its times" {
   expect jitter_of([(0, 30ms), (100, 1h), (100, 1h + 9s), (101, 1h + 16ms)]) == 1ms
 }
 
-test "a jump that takes a stray's place brings its own times" {
+test "each held jump has its own times" {
+  expect jitter_of([(0, 30ms), (100, 1h), (150, 9s), (100, 5s), (101, 1h + 16ms)]) == 1ms
   expect jitter_of([(0, 30ms), (100, 9s), (150, 1h), (151, 1h + 16ms)]) == 1ms
 }
 
