@@ -1,10 +1,7 @@
 # Notes
 
 ## Open questions about the spec
-tests/questions.tests has examples of the first.
-
-- **What is a huge jump?** The spec gives no size. The defaults are RFC 3550's, more than 3,000 ahead or 100 behind, and both are options. So an outage of 3,000 messages or more reads as a restart and not as loss. Any smaller jump is believed at once. If it's ahead, what it skips is lost, even if it was a restart or one wrong number. If it's a restart that's behind, its messages read as late or as duplicates until they pass the old highest number.
-- **What about a message that comes after its hole has left the window?** The meter can no longer tell it from a duplicate. We count it as too late, and its number stays lost.
+- **Should a return's run be able to grow downward?** A return begins its run as a meter's first message does, so today it can. But then a copy from just below it makes holes of numbers that an earlier run received. With 0 to 4999, copies of 2100 and 2101, 5000, and a copy of 4990, nine are lost. That's fewer than `window` for each return. Forbidding it would turn away the live messages that a return overtook. tests/misreadings.tests has the case.
 
 ## Rules that must always hold
 1. Every number in the observed range is exactly one of received, pending or lost. Every message is exactly one of received, a duplicate, too late, a stray or held.
@@ -16,6 +13,10 @@ tests/questions.tests has examples of the first.
 7. The meter's memory doesn't grow with the traffic.
 
 ## Other rules
+- A jump is huge if it's more than `max_ahead` ahead or `max_behind` behind, by default 3,000 and 100. So an outage of 3,000 messages or more reads as a restart and not as loss.
+- A smaller jump is believed at once. If it's ahead and isn't a return, what it skips is missing, even if it was a restart or one wrong number. If it's a restart that's behind, its messages read as late or as duplicates until they pass the old highest number.
+- A message from behind the window is too late, and its number stays lost.
+- A meter can be copied. Using one after `finish` gets a warning from the compiler, and not an error.
 - A burst is counted whole, in the report during which it ends, even if some of its losses were in earlier reports.
 - A restart settles the old run's pending holes as lost. A straggler from that run is then judged against the new one, and is usually a stray.
 - Jitter is taken over received messages only, in the order that they arrive. The estimate carries over a restart, but the step in the sender's clock is left out.

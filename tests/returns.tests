@@ -65,8 +65,3 @@ test "there's no return once the run has reached the mark, even after a wrap" {
   a_whole_lap = numbers(500, 65_536) + numbers(0, 502)
   expect total_of([1_000] + a_whole_lap + [1_001]) is Counts { lost: 499, restarts: 1, .. }
 }
-
-test "a real outage that ends near the mark is hidden" {
-  up_to_the_outage = numbers(40_000, 65_536) + numbers(0, 500)
-  expect total_of([1_000] + up_to_the_outage + [1_001]) is Counts { lost: 0, restarts: 1, .. }
-}

@@ -1,5 +1,5 @@
-// What the meter does today in the cases that NOTES.md has as open questions. These aren't answers
-// that the spec asks for, so change them when the owner decides.
+// Numbers alone can't always tell what happened. These are the limits that README.md and NOTES.md
+// give.
 
 import linkmeter { Counts, Options }
 import ./helpers { numbers, total_of }
@@ -30,4 +30,20 @@ test "a restart that isn't a huge jump reads as loss, or as old messages" {
 test "one wrong number that isn't a huge jump makes the numbers that it skips lost" {
   sequences = numbers(0, 100) + [2_100] + numbers(100, 3_000)
   expect total_of(sequences) is Counts { restarts: 1, lost: 2_000, .. }
+}
+
+test "a real outage that ends near the mark is hidden" {
+  up_to_the_outage = numbers(40_000, 65_536) + numbers(0, 500)
+  expect total_of([1_000] + up_to_the_outage + [1_001]) is Counts { lost: 0, restarts: 1, .. }
+}
+
+test "a restart isn't confirmed while every three messages are reversed" {
+  reversed = numbers(0, 999).map(nth => 40_000 + nth / 3 * 3 + 2 - nth % 3)
+  expect total_of([0] + reversed) is Counts { restarts: 0, strays: 999, .. }
+}
+
+// NOTES.md has this as an open question.
+test "a copy from just below a return makes the numbers between them lost" {
+  sequences = numbers(0, 5_000) + [2_100, 2_101, 5_000, 4_990] + numbers(5_001, 6_000)
+  expect total_of(sequences) is Counts { restarts: 1, reordered: 1, lost: 9, .. }
 }
