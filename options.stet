@@ -104,14 +104,6 @@ internal spec fn Options.can_mean(self, highest: Int, sequence: Int, number: Int
   highest - @max_behind <= number <= highest + @max_ahead and @is_sent_as(number, sequence)
 }
 
-// If a number is sent like the one after a jump, the number before it is sent like the jump.
-internal proof fn steps_back_together(options: Options, number: Int, jump: Int, sequence: Int) {
-  require 0 <= jump < options.modulus
-  claim if options.is_sent_as(number, sequence) and options.is_sent_as(jump + 1, sequence) {
-    options.is_sent_as(number - 1, jump)
-  }
-}
-
 // Two numbers that are sent alike still are after the same step.
 internal proof fn steps_together(options: Options, one: Int, other: Int, step: Int) {
   claim if options.wrapped(one) == options.wrapped(other) {

@@ -20,9 +20,7 @@ pub fn carrying_on_loses_nothing(edit stream: Stream, stale: Int, transits: [Dur
   // The jump was huge, so the mark is more than max_behind above it.
   spec mark = stream.mark else highest
   proof steps_together(options, mark, live, highest - 1 - mark)
-  prove not options.can_mean(live, highest - 1, live + (highest - 1 - mark))
   prove mark - (highest - 1) > options.max_behind
-  proof steps_together(options, mark, live, 1)
   prove options.is_sent_as(mark + 1, (live + 1) % options.modulus)
   prove every number: Int {
     if number > highest + 1 and options.can_mean(highest, (live + 1) % options.modulus, number) {

@@ -6,7 +6,7 @@ part rules
 import ./counts { Counts }
 import ./jitter { Jitter }
 import ./jumps { Jump, Jumps }
-import ./options { Options, steps_back_together }
+import ./options { Options }
 import ./run { Outcome, Run }
 
 internal type Stream {
@@ -226,7 +226,5 @@ proof fn window_never_confirms(stream: Stream, sequence: Int, number: Int) {
         and stream.options.is_sent_as(jump.sequence + 1, sequence) {
       stream.options.is_sent_as(number - 1, jump.sequence)
     }
-  } by {
-    steps_back_together(stream.options, number, jump.sequence, sequence)
   }
 }
