@@ -18,7 +18,7 @@
 - A message from behind the window is too late, and its number stays lost.
 - A meter can be copied. Using one after `finish` gets a warning from the compiler, and not an error.
 - A burst is counted whole, in the report during which it ends, even if some of its losses were in earlier reports.
-- A restart settles the old run's pending holes as lost. A straggler from that run is then judged against the new one, and is usually a stray.
+- A restart settles the old run's pending holes as lost. A straggler from that run is then judged against the new one, and is usually a stray. If it's a return, the restarted sender's next messages can count as a second restart.
 - Jitter is taken over received messages only, in the order that they arrive. The estimate carries over a restart, but the step in the sender's clock is left out.
 - The range can grow downward: a message inside the window that's below the first one received counts as reordered, and the numbers between become pending.
 - A message that's behind the window and below the whole range is too late, and doesn't grow the range. So its number is neither expected nor lost.

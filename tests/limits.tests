@@ -1,5 +1,5 @@
 import linkmeter { Counts, Options }
-import ./helpers { deliver, meter_after }
+import ./helpers { deliver, meter_after, total_of }
 
 test "the largest jumps of a 32-bit number are counted without visiting them" {
   modulus = 1 << 32
@@ -11,6 +11,12 @@ test "the largest jumps of a 32-bit number are counted without visiting them" {
 
   total = meter.finish().total
   expect total.lost == 1_000 * (step - 1) and total.bursts == 1_000 and total.max_burst == step - 1
+}
+
+test "the longest return of a 32-bit number counts nothing that it skips" {
+  options = Options { modulus: 1 << 32, max_ahead: 1 << 31 }
+  jump = options.max_ahead + 1
+  expect total_of([0, jump, jump + 1, 1], options) is Counts { expected: 4, restarts: 1, .. }
 }
 
 test "a long clean stream stays clean through many wraps" {

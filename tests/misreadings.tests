@@ -42,6 +42,10 @@ test "a restart isn't confirmed while every three messages are reversed" {
   expect total_of([0] + reversed) is Counts { restarts: 0, strays: 999, .. }
 }
 
+test "a straggler from before a real restart can be a return, and the restart is counted twice" {
+  expect total_of([1_000, 0, 1, 1_001, 2, 3]) is Counts { restarts: 2, received: 6, lost: 0, .. }
+}
+
 // NOTES.md has this as an open question.
 test "a copy from just below a return makes the numbers between them lost" {
   sequences = numbers(0, 5_000) + [2_100, 2_101, 5_000, 4_990] + numbers(5_001, 6_000)
