@@ -1,7 +1,7 @@
 # Notes
 
 ## Open questions about the spec
-- **Should a return's run be able to grow downward?** A return begins its run as a meter's first message does, so today it can. But then a copy from just below it makes holes of numbers that an earlier run received. With 0 to 4999, copies of 2100 and 2101, 5000, and a copy of 4990, nine are lost. That's fewer than `window` for each return. Forbidding it would turn away the live messages that a return overtook. tests/misreadings.tests has the case.
+None.
 
 ## Rules that must always hold
 1. Every number in the observed range is exactly one of received, pending or lost. Every message is exactly one of received, a duplicate, too late, a stray or held.
@@ -10,7 +10,10 @@
 4. A restart is counted exactly when the number after a held jump arrives. Neither a restart nor a return counts the numbers that it skips as lost.
 5. The changes in all the reports add up to the totals, so nothing is reported twice or missed.
 6. Every lost number is a single loss, in one burst, or in the stretch of losses that hasn't ended yet.
-7. The meter's memory doesn't grow with the traffic.
+7. The meter's memory doesn't grow with the traffic or with `baseline_span`.
+8. Every received message is exactly one of on time or overdue, and nothing that arrives later changes which.
+9. Every missed number, which is one that's lost or was received overdue, is in exactly one counted dropout or is still open, in every total and every change.
+10. `deadline` and `baseline_span` change no outcome, and no count but those of delay and dropouts.
 
 ## Other rules
 - A jump is huge if it's more than `max_ahead` ahead or `max_behind` behind, by default 3,000 and 100. So an outage of 3,000 messages or more reads as a restart and not as loss.
@@ -21,6 +24,7 @@
 - A restart settles the old run's pending holes as lost. A straggler from that run is then judged against the new one, and is usually a stray. If it's a return, the restarted sender's next messages can count as a second restart.
 - Jitter is taken over received messages only, in the order that they arrive. The estimate carries over a restart, but the step in the sender's clock is left out.
 - The range can grow downward: a message inside the window that's below the first one received counts as reordered, and the numbers between become pending.
+- A return's run can grow downward like any other, even over numbers that an earlier run received. Those that don't arrive again are lost.
 - A message that's behind the window and below the whole range is too late, and doesn't grow the range. So its number is neither expected nor lost.
 - Extended numbers start again at a restart, from the jump's sequence number.
 - A return leaves the estimate of jitter as it was. It's a received message, so that estimate counts toward its report's `max_jitter`.

@@ -78,6 +78,7 @@ An arrival is a *return* if it isn't a huge jump, is more than `window` ahead of
 Numbers alone can't always tell what happened, so distrust the losses around a `restarts` that you didn't expect:
 - A real outage that ends near the mark is hidden.
 - A step back up that isn't a return still counts as loss, unless it's a huge jump.
+- A return's run can grow downward, so a copy from just below it makes false losses of numbers that an earlier run received. With 0 to 4999, copies of 2100 and 2101, 5000, and a copy of 4990, nine are lost. That's fewer than `window` for each return.
 - Stale messages can still count as a restart, and are then received a second time.
 - A stray's number can later be lost.
 - A restart goes unconfirmed if each jump becomes a stray before the number after it arrives, as when a link reverses every three messages. Then `strays` keeps rising and `received` doesn't.

@@ -46,7 +46,6 @@ test "a straggler from before a real restart can be a return, and the restart is
   expect total_of([1_000, 0, 1, 1_001, 2, 3]) is Counts { restarts: 2, received: 6, lost: 0, .. }
 }
 
-// NOTES.md has this as an open question.
 test "a copy from just below a return makes the numbers between them lost" {
   sequences = numbers(0, 5_000) + [2_100, 2_101, 5_000, 4_990] + numbers(5_001, 6_000)
   expect total_of(sequences) is Counts { restarts: 1, reordered: 1, lost: 9, .. }
