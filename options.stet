@@ -14,6 +14,11 @@ pub data Options {
   max_behind: Int = 100,
   // A number that's further than this ahead of the highest is a huge jump.
   max_ahead: Int = 3_000,
+  // A received message is overdue if its delay is more than this. With none, all are on time.
+  deadline: Duration? = none,
+  // A run's received messages are taken in blocks of this many. Delay is measured from the quickest
+  // message so far in the current block and the one before it.
+  baseline_span: Int = 500,
 }
 
 pub type InvalidOptions =
@@ -22,6 +27,8 @@ pub type InvalidOptions =
   | max_behind_inside_window
   | no_room_ahead
   | limits_overlap
+  | negative_deadline
+  | no_baseline_span
 
 InvalidOptions is Shown {
   fn text(self) -> Text {
@@ -31,6 +38,8 @@ InvalidOptions is Shown {
       :max_behind_inside_window => "max_behind has to be at least window"
       :no_room_ahead => "max_ahead has to be at least 1"
       :limits_overlap => "max_behind + max_ahead has to be less than modulus"
+      :negative_deadline => "deadline can't be negative"
+      :no_baseline_span => "baseline_span has to be at least 1"
     }
   }
 }
@@ -40,7 +49,9 @@ internal fn Options.problem(self) -> InvalidOptions? {
   claim (result is none)
     == (1 <= @window <= @max_behind
       and @max_ahead >= 1
-      and @max_behind + @max_ahead < @modulus <= 1 << 32)
+      and @max_behind + @max_ahead < @modulus <= 1 << 32
+      and (@deadline else 0s) >= 0s
+      and @baseline_span >= 1)
 
   if @modulus > max_modulus { return :modulus_too_large }
   if @window < 1 { return :no_window }
@@ -51,6 +62,8 @@ internal fn Options.problem(self) -> InvalidOptions? {
 
   // Otherwise one sequence number could be both ahead and behind.
   if @max_behind >= @modulus or @max_ahead >= @modulus - @max_behind { return :limits_overlap }
+  if @deadline is some(deadline) and deadline < 0s { return :negative_deadline }
+  if @baseline_span < 1 { return :no_baseline_span }
   none
 }
 

@@ -10,6 +10,16 @@ expect Options { modulus: 3_100 }.problem() == :limits_overlap
 expect Options { modulus: Int.min_value() }.problem() == :limits_overlap
 expect Options { max_ahead: Int.max_value() }.problem() == :limits_overlap
 
+expect Options { deadline: 0s, baseline_span: 1 }.problem() is none
+expect Options { deadline: -1us }.problem() == :negative_deadline
+expect Options { baseline_span: 0 }.problem() == :no_baseline_span
+
+test "the limits on numbers are checked first, then the deadline, and then the span" {
+  options = Options { deadline: -1us, baseline_span: -1 }
+  expect options.problem() == :negative_deadline
+  expect Options { ..options, modulus: 3_100 }.problem() == :limits_overlap
+}
+
 test "a number is extended across the wrap" {
   expect Options {}.extend(65_535, 0) == 65_536
   expect Options {}.extend(2, 65_534) == -2
