@@ -45,6 +45,12 @@ pub data Counts {
 
   // The highest estimate of jitter just after a message was received.
   max_jitter: Duration = 0s,
+
+  // A received message's delay is how much longer it took than the quickest recent one. It's
+  // overdue if that's more than the deadline, so received is always on_time + overdue.
+  on_time: Int = 0,
+  overdue: Int = 0,
+  max_delay: Duration = 0s,
 }
 
 // Returns the mean displacement of the reordered messages, or none if there weren't any.
@@ -83,6 +89,9 @@ internal fn Counts.plus(self, later: Counts) -> Counts {
     max_burst: max(@max_burst, later.max_burst),
     open_losses: @open_losses + later.open_losses,
     max_jitter: max(@max_jitter, later.max_jitter),
+    on_time: @on_time + later.on_time,
+    overdue: @overdue + later.overdue,
+    max_delay: max(@max_delay, later.max_delay),
   }
 }
 
@@ -92,13 +101,14 @@ internal fn Counts.add_pending(edit self, count: Int) {
   @pending += count
 }
 
-internal fn Counts.receive(edit self) {
+internal fn Counts.receive(edit self, delay: Duration, is_overdue: Bool) {
   @pending -= 1
   @received += 1
+  @max_delay = max(@max_delay, delay)
+  if is_overdue { @overdue += 1 } else { @on_time += 1 }
 }
 
-internal fn Counts.receive_reordered(edit self, displacement: Int) {
-  @receive()
+internal fn Counts.add_reordered(edit self, displacement: Int) {
   @reordered += 1
   @displacement_sum += displacement
   @max_displacement = max(@max_displacement, displacement)

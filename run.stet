@@ -1,7 +1,9 @@
 // Follows one unbroken run of a sender's numbers, which are already extended.
 
+import ./baseline { Baseline }
 import ./counts { Counts }
 import ./history { History, settles_next, settles_stretch }
+import ./options { Options }
 import ./window { Window }
 
 // What became of a message. A case's Int is the extended number, which doesn't wrap.
@@ -21,22 +23,31 @@ internal type Run {
   internal readonly window: Window,
   // How many holes have left the window since a received number last did.
   internal readonly open_losses: Size = 0,
+  internal readonly baseline: Baseline,
+  internal readonly deadline: Duration?,
   // The meter doesn't store this. It's only for proofs.
   received: ProofOnly<SpecSet<Int>>,
 }
 
-internal fn Run.start(number: Int, window_size: Size, edit counts: Counts) -> Run {
+internal fn Run.start(
+  number: Int,
+  transit: Duration,
+  options: Options,
+  edit counts: Counts,
+) -> Run {
   counts.add_pending(1)
-  counts.receive()
+  counts.receive(0s, false)
   Run {
     lowest: number,
     highest: number,
-    window: Window.new(window_size),
+    window: Window.new(options.window),
+    baseline: Baseline.new(options.baseline_span, transit),
+    deadline: options.deadline,
     received: proof_only(SpecSet<Int>().with_key(number)),
   }
 }
 
-internal fn Run.record(edit self, number: Int, edit counts: Counts) -> Outcome {
+internal fn Run.record(edit self, number: Int, transit: Duration, edit counts: Counts) -> Outcome {
   proved require @is_valid()
   claim @is_valid() and @is_in_step(counts, old self, old counts)
   claim counts.has_same_arrivals(old counts)
@@ -50,7 +61,7 @@ internal fn Run.record(edit self, number: Int, edit counts: Counts) -> Outcome {
   }
 
   if number > @highest {
-    @advance_to(number, edit counts)
+    @advance_to(number, @baseline.add(transit), edit counts)
     return :in_order(number)
   }
 
@@ -58,9 +69,11 @@ internal fn Run.record(edit self, number: Int, edit counts: Counts) -> Outcome {
   if behind >= @window.size { return :too_late(number) }
   if number < @lowest { @extend_down_to(number, edit counts) }
   if not @window.is_hole(behind) { return :duplicate(number) }
+  delay = @baseline.add(transit)
   @window.set_hole(behind, false)
   @received = proof_only(@received.with_key(number))
-  counts.receive_reordered(behind)
+  counts.receive(delay, @is_overdue(delay))
+  counts.add_reordered(behind)
   :reordered(number)
 }
 
@@ -91,7 +104,11 @@ internal fn Run.finish(take self, edit counts: Counts) {
   }
 }
 
-fn Run.advance_to(edit self, number: Int, edit counts: Counts) {
+fn Run.is_overdue(self, delay: Duration) -> Bool {
+  @deadline is some(deadline) and delay > deadline
+}
+
+fn Run.advance_to(edit self, number: Int, delay: Duration, edit counts: Counts) {
   proved require @is_valid() and number > @highest
   claim @is_valid() and @is_in_step(counts, old self, old counts)
   claim counts.has_same_arrivals(old counts) and counts.has_same_reordering(old counts)
@@ -142,7 +159,7 @@ fn Run.advance_to(edit self, number: Int, edit counts: Counts) {
 
   spec (open, counted) = (@open_losses, counts)
   @slide(false, edit counts)
-  counts.receive()
+  counts.receive(delay, @is_overdue(delay))
   proof settles_next(history, oldest, oldest + skipped, open, counts, counted, old counts)
   @highest = number
   @received = proof_only(@received.with_key(number))

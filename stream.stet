@@ -87,13 +87,13 @@ fn Stream.place(edit self, sequence: Int, transit: Duration, edit counts: Counts
 
   if @jumps.size > 0 {
     if @jumps.find(@options.previous(sequence)) is some(jump) {
-      return @restart_at(jump, edit counts)
+      return @restart_at(jump, transit, edit counts)
     }
 
     if @jumps.find(sequence) is not none { return :duplicate(sequence) }
   }
 
-  edit current = @current else return @begin_at(sequence, edit counts)
+  edit current = @current else return @begin_at(sequence, transit, edit counts)
   number = @options.extend(current.highest, sequence) else {
     @jumps.hold(Jump { sequence, transit }, edit counts)
     return :held
@@ -101,10 +101,10 @@ fn Stream.place(edit self, sequence: Int, transit: Duration, edit counts: Counts
 
   @jumps.reject_all(edit counts)
   if is_return(number, current.highest, @mark, @options.window) {
-    return @begin_at(sequence, edit counts)
+    return @begin_at(sequence, transit, edit counts)
   }
 
-  current.record(number, edit counts)
+  current.record(number, transit, edit counts)
 }
 
 // Whether number steps back up to about where the run before stopped.
@@ -113,18 +113,18 @@ fn is_return(number: Int, highest: Int, mark: Int?, window: Int) -> Bool {
 }
 
 // Begins a run with one message, which is the stream's first or a return.
-fn Stream.begin_at(edit self, sequence: Int, edit counts: Counts) -> Outcome {
+fn Stream.begin_at(edit self, sequence: Int, transit: Duration, edit counts: Counts) -> Outcome {
   proved require @is_valid()
 
   @mark = none
   @jitter.rebase(none)
   @finish_run(edit counts)
-  @current = Run.start(sequence, @options.window, edit counts)
+  @current = Run.start(sequence, transit, @options, edit counts)
   :in_order(sequence)
 }
 
 // Begins a new run with the jump and the number that confirmed it.
-fn Stream.restart_at(edit self, jump: Jump, edit counts: Counts) -> Outcome {
+fn Stream.restart_at(edit self, jump: Jump, transit: Duration, edit counts: Counts) -> Outcome {
   proved require @is_valid()
 
   @jumps.reject_others(edit counts)
@@ -132,8 +132,8 @@ fn Stream.restart_at(edit self, jump: Jump, edit counts: Counts) -> Outcome {
   @mark = @current.map(ended => @options.next_like(ended.highest, jump.sequence + 1))
   @jitter.rebase(jump.transit)
   @finish_run(edit counts)
-  var next = Run.start(jump.sequence, @options.window, edit counts)
-  _ = next.record(jump.sequence + 1, edit counts)
+  var next = Run.start(jump.sequence, jump.transit, @options, edit counts)
+  _ = next.record(jump.sequence + 1, transit, edit counts)
   @current = next
   :restarted(jump.sequence + 1)
 }

@@ -28,7 +28,7 @@ test "numbers are extended across the wrap" {
 
 test "a hole is pending until it leaves the window" {
   var meter = meter_after([0, 2, 3, 4])
-  expect meter.totals() == Counts { expected: 5, received: 4, pending: 1, arrivals: 4 }
+  expect meter.totals() == Counts { expected: 5, received: 4, pending: 1, arrivals: 4, on_time: 4 }
   _ = deliver(edit meter, 5)
   expect meter.totals() is Counts { expected: 6, received: 5, pending: 0, lost: 1, .. }
   expect meter.totals().loss_rate() == 1.0 / 6.0

@@ -18,3 +18,19 @@ pub fn numbers(from: Int, to: Int) -> List<Int> { List.filled_by(to - from, nth 
 pub fn total_of(sequences: [Int], options: Options = Options {}) -> Counts {
   meter_after(sequences, options).finish().total
 }
+
+pub const playout = Options { deadline: 80ms }
+
+// Each message is its number, and its transit time in milliseconds. They're sent 20 ms apart.
+pub fn send_timed(edit meter: Meter, messages: [(Int, Int)]) {
+  for (sequence, transit) in messages {
+    _ = meter.record(sequence, sequence * 20ms, sequence * 20ms + transit * 1ms)
+  }
+}
+
+// Returns the totals after sending those messages and finishing.
+pub fn timed_total(messages: [(Int, Int)], options: Options = playout) -> Counts {
+  var meter = Meter.new(options)
+  send_timed(edit meter, messages)
+  meter.finish().total
+}

@@ -22,5 +22,6 @@ test "the longest return of a 32-bit number counts nothing that it skips" {
 test "a long clean stream stays clean through many wraps" {
   var meter = meter_after([], Options {})
   for nth in 0..300_000 { _ = deliver(edit meter, nth % 65_536) }
-  expect meter.finish().total == Counts { expected: 300_000, received: 300_000, arrivals: 300_000 }
+  expect meter.finish().total
+    == Counts { expected: 300_000, received: 300_000, arrivals: 300_000, on_time: 300_000 }
 }

@@ -104,6 +104,20 @@ fn Model.estimates(self) -> List<Duration> {
   estimates
 }
 
+// Returns the delay of the message at this position in a run.
+fn Model.delay(self, run: [Message], at: Int) -> Duration {
+  span = @options.baseline_span
+  first = max(at / span - 1, 0) * span
+  quickest = run[first..=at].min_by(message => message.transit) else panic("it has this message")
+  run[at].transit - quickest.transit
+}
+
+fn Model.delays(self) -> List<Duration> {
+  @runs.flat_map(run => List.filled_by(run.size, at => @delay(run, at)))
+}
+
+fn Model.is_on_time(self, delay: Duration) -> Bool { delay <= (@options.deadline else delay) }
+
 // The lengths of the bursts are in the order that they ended.
 data Tally { fates: List<Fate>, single_losses: Int, bursts: List<Int>, open_losses: Int }
 
@@ -127,6 +141,7 @@ fn Model.tally(self) -> Tally {
 
 fn Model.totals(self) -> Counts {
   Tally { fates, single_losses, bursts, open_losses } = @tally()
+  delays = @delays()
   Counts {
     expected: fates.size,
     received: fates.count(fate => fate == :received),
@@ -147,6 +162,9 @@ fn Model.totals(self) -> Counts {
     max_burst: bursts.max() else 0,
     open_losses,
     max_jitter: @estimates().max() else 0s,
+    on_time: delays.count(delay => @is_on_time(delay)),
+    overdue: delays.count(delay => not @is_on_time(delay)),
+    max_delay: delays.max() else 0s,
   }
 }
 
@@ -169,6 +187,8 @@ fn sums(counts: Counts) -> List<Int> {
     counts.bursts,
     counts.burst_losses,
     counts.open_losses,
+    counts.on_time,
+    counts.overdue,
   ]
 }
 
@@ -183,6 +203,7 @@ fn check_report(report: Report, model: Model, earlier: Model) {
   expect change.max_displacement == (model.displacements[earlier.displacements.size..].max() else 0)
   expect change.max_burst == (model.tally().bursts[earlier.tally().bursts.size..].max() else 0)
   expect change.max_jitter == (model.estimates()[earlier.estimates().size..].max() else 0s)
+  expect change.max_delay == (model.delays()[earlier.delays().size..].max() else 0s)
 
   check_rates(report.total)
   check_rates(change)
@@ -237,17 +258,36 @@ test "it agrees with the model for any small options" (
   behind: Few,
   ahead: Few,
   spare: Few,
+  deadline: Few?,
+  span: Few,
   steps: List<Step>,
   seed: Int,
 ) {
   max_behind = window + 1 + behind
   max_ahead = 1 + 3 * ahead
   modulus = max_behind + max_ahead + 1 + spare
-  compare(Options { modulus, window: window + 1, max_behind, max_ahead }, steps, seed)
+  options = Options {
+    modulus,
+    window: window + 1,
+    max_behind,
+    max_ahead,
+    deadline: deadline.map(ticks => ticks * 20ms),
+    baseline_span: span + 1,
+  }
+
+  compare(options, steps, seed)
 }
 
 test "it agrees with the model on every short stream" {
-  options = Options { modulus: 10, window: 3, max_behind: 3, max_ahead: 4 }
+  options = Options {
+    modulus: 10,
+    window: 3,
+    max_behind: 3,
+    max_ahead: 4,
+    deadline: each(none, 20ms),
+    baseline_span: 2,
+  }
+
   for digits in 0..10_000 {
     compare(options, digits.zero_pad(5).bytes.map(digit => Step.far(digit - '0')), digits)
   }
@@ -266,7 +306,8 @@ test "it agrees with the model on a stream that often restarts" (seed: Int) {
     })
   }
 
-  compare(Options { modulus: 40, window: 5, max_behind: 7, max_ahead: 9 }, steps, seed)
+  limits = Options { modulus: 40, window: 5, max_behind: 7, max_ahead: 9 }
+  compare(each(limits, Options { ..limits, deadline: 30ms, baseline_span: 3 }), steps, seed)
 }
 
 test "it agrees with the model on a long stream, with a window of several words" {
@@ -281,5 +322,6 @@ test "it agrees with the model on a long stream, with a window of several words"
     })
   }
 
-  compare(Options { modulus: 360, window: 130, max_behind: 140, max_ahead: 170 }, steps, seed)
+  limits = Options { modulus: 360, window: 130, max_behind: 140, max_ahead: 170 }
+  compare(each(limits, Options { ..limits, deadline: 80ms, baseline_span: 25 }), steps, seed)
 }

@@ -9,8 +9,15 @@ test "a huge jump is a restart once the next number confirms it" {
   expect deliver(edit meter, (jump + 1) % 256) == :restarted(jump + 1)
 
   // Only the old run's hole is lost, and both of the new numbers are received.
-  expect meter.totals()
-    == Counts { expected: 5, received: 4, lost: 1, arrivals: 4, restarts: 1, single_losses: 1 }
+  expect meter.totals() == Counts {
+    expected: 5,
+    received: 4,
+    lost: 1,
+    arrivals: 4,
+    restarts: 1,
+    single_losses: 1,
+    on_time: 4,
+  }
 
   expect deliver(edit meter, (jump + 2) % 256) == :in_order(jump + 2)
 }
