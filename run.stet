@@ -4,7 +4,7 @@ import ./baseline { Baseline }
 import ./counts { Counts }
 import ./history { History, settles_next, settles_stretch }
 import ./options { Options }
-import ./window { Window }
+import ./window { Status, Window }
 
 // What became of a message. A case's Int is the extended number, which doesn't wrap.
 pub type Outcome =
@@ -70,9 +70,9 @@ internal fn Run.record(edit self, number: Int, transit: Duration, edit counts: C
   if number < @lowest { @extend_down_to(number, edit counts) }
   if not @window.is_hole(behind) { return :duplicate(number) }
   delay = @baseline.add(transit)
-  @window.set_hole(behind, false)
+  @window.set(behind, @judge(delay))
   @received = proof_only(@received.with_key(number))
-  counts.receive(delay, @is_overdue(delay))
+  counts.receive(delay, @judge(delay) == :overdue)
   counts.add_reordered(behind)
   :reordered(number)
 }
@@ -99,13 +99,13 @@ internal fn Run.finish(take self, edit counts: Counts) {
     invariant @is_in_step(counts, old self, old counts) and counts.only_lost_since(old counts)
 
     spec (open, counted) = (@open_losses, counts)
-    @slide(false, edit counts)
+    @slide(:on_time, edit counts)
     proof settles_next(history, oldest, oldest + done, open, counts, counted, old counts)
   }
 }
 
-fn Run.is_overdue(self, delay: Duration) -> Bool {
-  @deadline is some(deadline) and delay > deadline
+fn Run.judge(self, delay: Duration) -> Status {
+  if @deadline is some(deadline) and delay > deadline { :overdue } else { :on_time }
 }
 
 fn Run.advance_to(edit self, number: Int, delay: Duration, edit counts: Counts) {
@@ -138,7 +138,7 @@ fn Run.advance_to(edit self, number: Int, delay: Duration, edit counts: Counts) 
     invariant history.has_gap(@open_losses, oldest + done)
 
     spec (open, counted) = (@open_losses, counts)
-    @slide(true, edit counts)
+    @slide(:hole, edit counts)
     proof settles_next(history, oldest, oldest + done, open, counts, counted, old counts)
   }
 
@@ -158,15 +158,15 @@ fn Run.advance_to(edit self, number: Int, delay: Duration, edit counts: Counts) 
   }
 
   spec (open, counted) = (@open_losses, counts)
-  @slide(false, edit counts)
-  counts.receive(delay, @is_overdue(delay))
+  @slide(@judge(delay), edit counts)
+  counts.receive(delay, @judge(delay) == :overdue)
   proof settles_next(history, oldest, oldest + skipped, open, counts, counted, old counts)
   @highest = number
   @received = proof_only(@received.with_key(number))
 }
 
-fn Run.slide(edit self, is_hole: Bool, edit counts: Counts) {
-  if @window.slide(is_hole) {
+fn Run.slide(edit self, status: Status, edit counts: Counts) {
+  if @window.slide(status) == :hole {
     @lose(1, edit counts)
   } else {
     counts.close_losses(@open_losses)
@@ -197,7 +197,7 @@ fn Run.extend_down_to(edit self, number: Int, edit counts: Counts) {
         == (number <= @highest - behind < missing or (old self).window.is_hole(behind))
     }
 
-    @window.set_hole(@highest - missing, true)
+    @window.set(@highest - missing, :hole)
   }
 
   counts.add_pending(@lowest - number)

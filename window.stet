@@ -1,54 +1,68 @@
-// Remembers which of the most recent numbers are missing, at one bit each.
+// Remembers which of the most recent numbers are missing, at one bit each, and which were overdue,
+// at another. A bit takes no memory until one is set, so with no deadline the second is free.
 
 import bitset { BitSet }
 
+internal type Status = on_time | overdue | hole
+
 // A ring of bits, so that sliding moves none of them. Its methods name a number by how far it is
 // behind the highest, from 0 to size - 1.
-internal type Window { internal readonly size: Size, highest_slot: Size, holes: BitSet }
-  where highest_slot < size
+internal type Window {
+  internal readonly size: Size,
+  highest_slot: Size,
+  holes: BitSet,
+  overdue: BitSet,
+} where highest_slot < size
   // A BitSet grows to fit the largest number that it's given, so this limits its memory.
   claim every slot: Int {
-    if @holes.has(slot) { slot < @size }
+    if @holes.has(slot) or @overdue.has(slot) { slot < @size }
   }
 
-// Returns a window with no holes.
+// Returns a window with no holes, and nothing overdue.
 internal fn Window.new(size: Size) -> Window {
   require size >= 1
-  claim result.size == size and result.hole_count() == 0
-  claim every behind: Int { not result.is_hole(behind) }
+  claim result.size == size and result.hole_count() == 0 and result.overdue_count() == 0
+  claim every behind: Int { result.status(behind) == :on_time }
 
-  Window { size, highest_slot: 0, holes: BitSet.new() }
+  Window { size, highest_slot: 0, holes: BitSet.new(), overdue: BitSet.new() }
 }
 
-internal fn Window.is_hole(self, behind: Int) -> Bool {
-  0 <= behind < @size and @holes.has(@slot(behind))
+internal fn Window.status(self, behind: Int) -> Status {
+  if not (0 <= behind < @size) { return :on_time }
+  slot = @slot(behind)
+  if @holes.has(slot) { :hole } else if @overdue.has(slot) { :overdue } else { :on_time }
 }
 
-internal fn Window.set_hole(edit self, behind: Int, is_hole: Bool) {
+internal fn Window.is_hole(self, behind: Int) -> Bool { @status(behind) == :hole }
+
+internal fn Window.set(edit self, behind: Int, status: Status) {
   require 0 <= behind < @size
-  claim @size == old @size and @is_hole(behind) == is_hole
+  claim @size == old @size and @status(behind) == status
   claim every other: Int {
-    other == behind or @is_hole(other) == (old self).is_hole(other)
+    other == behind or @status(other) == (old self).status(other)
   }
 
-  claim @hole_count() == (old self).hole_count() - Int((old self).is_hole(behind)) + Int(is_hole)
+  claim @has_swapped((old self).status(behind), status, old self)
 
-  if is_hole { @holes.add(@slot(behind)) } else { @holes.remove(@slot(behind)) }
-  proof count_after_change(old self, self, behind, @size)
+  slot = @slot(behind)
+  if status == :hole { @holes.add(slot) } else { @holes.remove(slot) }
+  if status == :overdue { @overdue.add(slot) } else { @overdue.remove(slot) }
+  proof count_after_change(old self, self, :hole, behind, @size)
+  proof count_after_change(old self, self, :overdue, behind, @size)
 }
 
-// Takes in the next number and drops the oldest. Returns true if the one that it dropped was a
-// hole.
-internal fn Window.slide(edit self, is_hole: Bool) -> Bool {
-  claim @size == old @size and @is_hole(0) == is_hole and result == (old self).is_hole(@size - 1)
-  claim every behind in 1..@size { @is_hole(behind) == (old self).is_hole(behind - 1) }
-  claim @hole_count() == (old self).hole_count() - Int(result) + Int(is_hole)
+// Takes in the next number and drops the oldest. Returns the status of the one that it dropped.
+internal fn Window.slide(edit self, status: Status) -> Status {
+  claim @size == old @size and @status(0) == status and result == (old self).status(@size - 1)
+  claim every behind in 1..@size { @status(behind) == (old self).status(behind - 1) }
+  claim @has_swapped(result, status, old self)
 
-  dropped_hole = @is_hole(@size - 1)
+  dropped = @status(@size - 1)
   @highest_slot = @slot(@size - 1)
-  @set_hole(0, is_hole)
-  proof count_after_slide(old self, self, @size)
-  dropped_hole
+  @set(0, status)
+  proof count_after_slide(old self, self, :hole, @size)
+  proof count_after_slide(old self, self, :overdue, @size)
+  dropped
 }
 
 fn Window.slot(self, behind: Int) -> Size {
@@ -57,31 +71,54 @@ fn Window.slot(self, behind: Int) -> Size {
   if behind <= @highest_slot { @highest_slot - behind } else { @highest_slot - behind + @size }
 }
 
-internal spec fn Window.hole_count(self) -> Int { @holes_within(@size) }
+internal spec fn Window.hole_count(self) -> Int { @count_within(:hole, @size) }
 
-// Counts the holes among this many of the highest numbers.
-spec fn Window.holes_within(self, count: Size) -> Int {
-  claim 0 <= result <= count
-  claim (result == 0) == every behind in 0..count { not @is_hole(behind) }
+internal spec fn Window.overdue_count(self) -> Int { @count_within(:overdue, @size) }
 
-  if count == 0 { 0 } else { @holes_within(count - 1) + Int(@is_hole(count - 1)) }
+// Whether the counts are those of before, with one number's status swapped for another.
+spec fn Window.has_swapped(self, removed: Status, added: Status, before: Window) -> Bool {
+  @hole_count() == before.hole_count() - Int(removed == :hole) + Int(added == :hole)
+    and @overdue_count()
+      == before.overdue_count() - Int(removed == :overdue) + Int(added == :overdue)
 }
 
-proof fn count_after_change(before: Window, after: Window, changed: Size, count: Size) {
+// Counts those with a status among this many of the highest numbers.
+spec fn Window.count_within(self, status: Status, count: Size) -> Int {
+  claim 0 <= result <= count
+  claim (result == 0) == every behind in 0..count { @status(behind) != status }
+
+  if count == 0 {
+    0
+  } else {
+    @count_within(status, count - 1) + Int(@status(count - 1) == status)
+  }
+}
+
+proof fn count_after_change(
+  before: Window,
+  after: Window,
+  status: Status,
+  changed: Size,
+  count: Size,
+) {
   require every other in 0..count {
-    other == changed or after.is_hole(other) == before.is_hole(other)
+    other == changed or after.status(other) == before.status(other)
   }
 
-  claim after.holes_within(count) - before.holes_within(count)
-    == if changed < count { Int(after.is_hole(changed)) - Int(before.is_hole(changed)) } else { 0 }
+  spec change = Int(after.status(changed) == status) - Int(before.status(changed) == status)
+  claim after.count_within(status, count) - before.count_within(status, count)
+    == if changed < count { change } else { 0 }
 
-  if count > 0 { count_after_change(before, after, changed, count - 1) }
+  if count > 0 {
+    count_after_change(before, after, status, changed, count - 1)
+  }
 }
 
-proof fn count_after_slide(before: Window, after: Window, count: Size) {
+proof fn count_after_slide(before: Window, after: Window, status: Status, count: Size) {
   require count >= 1
-  require every behind in 1..count { after.is_hole(behind) == before.is_hole(behind - 1) }
-  claim after.holes_within(count) == before.holes_within(count - 1) + Int(after.is_hole(0))
+  require every behind in 1..count { after.status(behind) == before.status(behind - 1) }
+  claim after.count_within(status, count)
+    == before.count_within(status, count - 1) + Int(after.status(0) == status)
 
-  if count > 1 { count_after_slide(before, after, count - 1) }
+  if count > 1 { count_after_slide(before, after, status, count - 1) }
 }

@@ -1,39 +1,42 @@
-test "a hole is dropped after as many slides as the window has bits" {
+test "a hole or an overdue number is dropped after as many slides as the window has numbers" {
   size = each(1, 2, 63, 64, 65, 200)
+  status = each(Status.hole, Status.overdue)
   var window = Window.new(size)
-  expect not window.slide(true)
+  expect window.slide(status) == :on_time
   for behind in 1..size {
-    expect not window.slide(false)
-    expect window.is_hole(behind)
+    expect window.slide(:on_time) == :on_time
+    expect window.status(behind) == status
   }
 
-  expect window.slide(false)
-  expect not window.is_hole(0) and not window.is_hole(size)
+  expect window.slide(:on_time) == status
+  expect window.status(0) == :on_time and window.status(size) == :on_time
 }
 
 type Behind = Int where 0 <= it < 5
-type Step = slide(Bool) | set_hole(Behind, Bool)
+type Step = slide(Status) | set(Behind, Status)
 
 test "it behaves like a list that's shifted" (steps: List<Step>) {
-  var window = Window.new(5), model = List.filled(5, false)
+  var window = Window.new(5), model = List.filled(5, Status.on_time)
   for step in steps {
     match step {
-      :slide(is_hole) => {
-        model.insert(0, is_hole)
-        expect window.slide(is_hole) == model.pop()
+      :slide(status) => {
+        model.insert(0, status)
+        expect window.slide(status) == model.pop()
       }
-      :set_hole(behind, is_hole) => {
-        model[behind] = is_hole
-        window.set_hole(behind, is_hole)
+      :set(behind, status) => {
+        model[behind] = status
+        window.set(behind, status)
       }
     }
 
-    expect List.filled_by(5, behind => window.is_hole(behind)) == model
+    expect List.filled_by(5, behind => window.status(behind)) == model
   }
 }
 
-test "its memory stays at a bit for each number, however far it slides" {
+test "its memory stays at a bit for each number, or two with overdue ones, however far it slides" {
   var window = Window.new(128)
-  for _ in 0..100_000 { _ = window.slide(true) }
-  expect window.holes.key().size == 2
+  for _ in 0..100_000 { _ = window.slide(:hole) }
+  expect window.holes.key().size == 2 and window.overdue.key().size == 0
+  for _ in 0..100_000 { _ = window.slide(:overdue) }
+  expect window.overdue.key().size == 2
 }
