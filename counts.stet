@@ -1,7 +1,7 @@
 // What a meter has seen, either in all or between two reports.
 
-// Between two reports, each field is how much its total changed, so pending, held and open_losses
-// can be negative. But a field that starts with max_ is the largest in that time.
+// Between two reports, each field is how much its total changed, so pending, held, open_losses and
+// open_misses can be negative. But a field that starts with max_ is the largest in that time.
 pub data Counts {
   // The numbers in the observed range. This is always received + pending + lost.
   expected: Int = 0,
@@ -51,6 +51,16 @@ pub data Counts {
   on_time: Int = 0,
   overdue: Int = 0,
   max_delay: Duration = 0s,
+
+  // A number is missed if it's lost or was received overdue. A dropout is a whole stretch of one or
+  // more of those in a run. It's counted when the on-time number after it leaves the window, or
+  // when its run ends.
+  dropouts: Int = 0,
+  dropout_misses: Int = 0,
+  max_dropout: Int = 0,
+  // The missed numbers that aren't yet in a counted dropout, including overdue ones that are still
+  // in the window. So lost + overdue is always dropout_misses + open_misses.
+  open_misses: Int = 0,
 }
 
 // Returns the mean displacement of the reordered messages, or none if there weren't any.
@@ -62,6 +72,13 @@ pub fn Counts.mean_burst(self) -> F64? { ratio(@burst_losses, @bursts) }
 // Returns the share of numbers that were lost, from 0 to 1, among those that were received or lost.
 // Returns none if there weren't any.
 pub fn Counts.loss_rate(self) -> F64? { ratio(@lost, @received + @lost) }
+
+// Returns the share of numbers that were lost or overdue, from 0 to 1, among those that were
+// received or lost. Returns none if there weren't any.
+pub fn Counts.miss_rate(self) -> F64? { ratio(@lost + @overdue, @received + @lost) }
+
+// Returns the mean length of the dropouts, or none if there weren't any.
+pub fn Counts.mean_dropout(self) -> F64? { ratio(@dropout_misses, @dropouts) }
 
 fn ratio(part: Int, whole: Int) -> F64? {
   if whole == 0 { none } else { F64(part) / F64(whole) }
@@ -92,6 +109,10 @@ internal fn Counts.plus(self, later: Counts) -> Counts {
     on_time: @on_time + later.on_time,
     overdue: @overdue + later.overdue,
     max_delay: max(@max_delay, later.max_delay),
+    dropouts: @dropouts + later.dropouts,
+    dropout_misses: @dropout_misses + later.dropout_misses,
+    max_dropout: max(@max_dropout, later.max_dropout),
+    open_misses: @open_misses + later.open_misses,
   }
 }
 
@@ -105,7 +126,12 @@ internal fn Counts.receive(edit self, delay: Duration, is_overdue: Bool) {
   @pending -= 1
   @received += 1
   @max_delay = max(@max_delay, delay)
-  if is_overdue { @overdue += 1 } else { @on_time += 1 }
+  if is_overdue {
+    @overdue += 1
+    @open_misses += 1
+  } else {
+    @on_time += 1
+  }
 }
 
 internal fn Counts.add_reordered(edit self, displacement: Int) {
@@ -118,6 +144,7 @@ internal fn Counts.lose(edit self, count: Int) {
   @pending -= count
   @lost += count
   @open_losses += count
+  @open_misses += count
 }
 
 // A stretch of this many lost numbers has ended.
@@ -130,6 +157,14 @@ internal fn Counts.close_losses(edit self, length: Int) {
     @burst_losses += length
     @max_burst = max(@max_burst, length)
   }
+}
+
+// A stretch of this many missed numbers has ended.
+internal fn Counts.close_dropout(edit self, length: Int) {
+  @open_misses -= length
+  @dropouts += 1
+  @dropout_misses += length
+  @max_dropout = max(@max_dropout, length)
 }
 
 // Whether each number is counted in just one way, and so is each loss.

@@ -1,5 +1,5 @@
-// Summarizes numbered arrivals as loss, duplication, reordering, jitter and loss bursts, using a
-// small window of bits and storing none of the messages.
+// Summarizes numbered arrivals as loss, duplication, reordering, jitter, loss bursts, overdue
+// messages and dropouts, using a small window of bits and storing none of the messages.
 
 pub module
 

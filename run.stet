@@ -23,6 +23,8 @@ internal type Run {
   internal readonly window: Window,
   // How many holes have left the window since a received number last did.
   internal readonly open_losses: Size = 0,
+  // How many missed numbers have left it since one that was on time did.
+  internal readonly open_dropout: Size = 0,
   internal readonly baseline: Baseline,
   internal readonly deadline: Duration?,
   // The meter doesn't store this. It's only for proofs.
@@ -78,6 +80,7 @@ internal fn Run.record(edit self, number: Int, transit: Duration, edit counts: C
 }
 
 // Settles the remaining holes as lost. The highest number leaves last, which ends the last burst.
+// If it was overdue, it takes one slide more to end the last dropout.
 internal fn Run.finish(take self, edit counts: Counts) {
   proved require @is_valid()
   claim counts.only_lost_since(old counts)
@@ -87,7 +90,7 @@ internal fn Run.finish(take self, edit counts: Counts) {
 
   spec history = @history()
   spec oldest = @oldest()
-  for done in 0..@window.size {
+  for done in 0..@window.size + 1 {
     // The oldest numbers have been settled, and the gap just below the next one is still open.
     invariant history.has_settled(oldest, oldest + done, counts, old counts)
       and history.has_gap(@open_losses, oldest + done)
@@ -166,17 +169,26 @@ fn Run.advance_to(edit self, number: Int, delay: Duration, edit counts: Counts) 
 }
 
 fn Run.slide(edit self, status: Status, edit counts: Counts) {
-  if @window.slide(status) == :hole {
+  dropped = @window.slide(status)
+  if dropped == :hole {
     @lose(1, edit counts)
-  } else {
-    counts.close_losses(@open_losses)
-    @open_losses = 0
+    return
+  }
+
+  counts.close_losses(@open_losses)
+  @open_losses = 0
+  if dropped == :overdue {
+    @open_dropout += 1
+  } else if @open_dropout > 0 {
+    counts.close_dropout(@open_dropout)
+    @open_dropout = 0
   }
 }
 
 fn Run.lose(edit self, count: Size, edit counts: Counts) {
   counts.lose(count)
   @open_losses += count
+  @open_dropout += count
 }
 
 // The first message to arrive may have overtaken others, so the range can grow at its low end too.

@@ -27,7 +27,8 @@ test "a message is overdue only if its delay is more than the deadline" {
 test "delay is measured from the quickest message so far, even if the clocks disagree" {
   offset = each(0, -1_200)
   messages = [(0, 200 + offset), (1, 30 + offset), (2, 200 + offset)]
-  expect overdue_among(messages) == [2] and timed_total(messages).max_delay == 170ms
+  expect overdue_among(messages) == [2]
+  expect timed_total(messages) is Counts { max_delay: 170ms, dropouts: 1, dropout_misses: 1, .. }
 }
 
 test "a lasting rise in transit is forgiven within two blocks" {
@@ -35,6 +36,7 @@ test "a lasting rise in transit is forgiven within two blocks" {
   expect overdue_among(messages, Options { ..playout, baseline_span: 2 }) == [3, 4, 5]
   expect overdue_among(messages, Options { ..playout, baseline_span: 1 }) == [3]
   expect overdue_among(messages) == [3, 4, 5, 6, 7]
+  expect timed_total(messages, Options { ..playout, baseline_span: each(1, 2, 500) }).dropouts == 1
 }
 
 test "duplicates, strays and messages that are too late have no delay, and set no baseline" {
@@ -42,6 +44,7 @@ test "duplicates, strays and messages that are too late have no delay, and set n
   total = timed_total(messages, Options { ..playout, window: 4 })
   expect total is Counts { duplicates: 2, too_late: 1, strays: 1, lost: 1, .. }
   expect total is Counts { on_time: 2, overdue: 1, max_delay: 200ms, .. }
+  expect total is Counts { dropouts: 1, dropout_misses: 2, .. }  // It's 8 and 9, at the low end.
 }
 
 test "nor do they take a place in a block" {
@@ -52,15 +55,17 @@ test "nor do they take a place in a block" {
 test "a jump counts once it's confirmed, as its run's first message, with its first copy's times" {
   var meter = Meter.new(playout)
   send_timed(edit meter, [(0, 30), (1, 130), (40_000, 5_000), (40_000, 5_100)])
-  expect meter.report().total is Counts { on_time: 1, overdue: 1, held: 1, .. }
+  expect meter.report().total is Counts { on_time: 1, overdue: 1, held: 1, open_misses: 1, .. }
   send_timed(edit meter, [(40_001, 5_090), (40_002, 5_010)])
   last = meter.finish()
   expect last.total is Counts { restarts: 1, on_time: 3, overdue: 2, max_delay: 100ms, .. }
+  expect last.total is Counts { dropouts: 2, dropout_misses: 2, .. }
   expect last.change.max_delay == 90ms
 }
 
 test "a return begins the blocks afresh" {
   before = [(1_000, 30), (500, 9_000), (501, 9_100)]
   messages = before[..] + [(1_002, 9_200), (1_001, 9_300), (1_003, 9_200)]
-  expect overdue_among(messages) == [501, 1_001] and timed_total(messages).max_delay == 100ms
+  expect overdue_among(messages) == [501, 1_001]
+  expect timed_total(messages) is Counts { max_delay: 100ms, dropouts: 2, dropout_misses: 2, .. }
 }

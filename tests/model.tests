@@ -139,9 +139,36 @@ fn Model.tally(self) -> Tally {
   Tally { fates, single_losses, bursts: stretches.filter(length => length > 1), open_losses }
 }
 
+// The lengths of the counted dropouts are in the order that they ended.
+data Misses { dropouts: List<Int> = [], open: Int = 0 }
+
+fn Model.misses(self) -> Misses {
+  var misses = Misses {}
+  for at, run in @runs {
+    var is_on_time = Map<Int, Bool>(), stretch = 0
+    for nth, message in run { is_on_time[message.number] = @is_on_time(@delay(run, nth)) }
+    is_over = @is_finished or at < @runs.size - 1
+    highest = highest_of(is_on_time.keys())
+    for number in lowest_of(is_on_time.keys())..=highest {
+      is_settled = is_over or number <= highest - @options.window
+      match is_on_time.get(number) {
+        none => if is_settled { stretch += 1 }
+        some(false) => stretch += 1
+        some(true) => if is_settled { misses.dropouts.push(replace(edit stretch, 0)) }
+      }
+    }
+
+    if is_over { misses.dropouts.push(stretch) } else { misses.open = stretch }
+  }
+
+  misses.dropouts.retain(length => length > 0)
+  misses
+}
+
 fn Model.totals(self) -> Counts {
   Tally { fates, single_losses, bursts, open_losses } = @tally()
   delays = @delays()
+  misses = @misses()
   Counts {
     expected: fates.size,
     received: fates.count(fate => fate == :received),
@@ -165,6 +192,10 @@ fn Model.totals(self) -> Counts {
     on_time: delays.count(delay => @is_on_time(delay)),
     overdue: delays.count(delay => not @is_on_time(delay)),
     max_delay: delays.max() else 0s,
+    dropouts: misses.dropouts.size,
+    dropout_misses: misses.dropouts.sum(),
+    max_dropout: misses.dropouts.max() else 0,
+    open_misses: misses.open,
   }
 }
 
@@ -189,6 +220,9 @@ fn sums(counts: Counts) -> List<Int> {
     counts.open_losses,
     counts.on_time,
     counts.overdue,
+    counts.dropouts,
+    counts.dropout_misses,
+    counts.open_misses,
   ]
 }
 
@@ -204,6 +238,8 @@ fn check_report(report: Report, model: Model, earlier: Model) {
   expect change.max_burst == (model.tally().bursts[earlier.tally().bursts.size..].max() else 0)
   expect change.max_jitter == (model.estimates()[earlier.estimates().size..].max() else 0s)
   expect change.max_delay == (model.delays()[earlier.delays().size..].max() else 0s)
+  expect change.max_dropout
+    == (model.misses().dropouts[earlier.misses().dropouts.size..].max() else 0)
 
   check_rates(report.total)
   check_rates(change)
@@ -213,6 +249,9 @@ fn check_rates(counts: Counts) {
   expect counts.loss_rate() == share(counts.lost, counts.expected - counts.pending)
   expect counts.mean_burst() == share(counts.burst_losses, counts.bursts)
   expect counts.mean_displacement() == share(counts.displacement_sum, counts.reordered)
+  expect counts.miss_rate()
+    == share(counts.dropout_misses + counts.open_misses, counts.expected - counts.pending)
+  expect counts.mean_dropout() == share(counts.dropout_misses, counts.dropouts)
 }
 
 fn share(part: Int, whole: Int) -> F64? {

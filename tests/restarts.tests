@@ -17,6 +17,9 @@ test "a huge jump is a restart once the next number confirms it" {
     restarts: 1,
     single_losses: 1,
     on_time: 4,
+    dropouts: 1,
+    dropout_misses: 1,
+    max_dropout: 1,
   }
 
   expect deliver(edit meter, (jump + 2) % 256) == :in_order(jump + 2)
