@@ -111,7 +111,7 @@ fn Run.judge(self, delay: Duration) -> Status {
   if @deadline is some(deadline) and delay > deadline { :overdue } else { :on_time }
 }
 
-fn Run.advance_to(edit self, number: Int, delay: Duration, edit counts: Counts) {
+inline fn Run.advance_to(edit self, number: Int, delay: Duration, edit counts: Counts) {
   proved require @is_valid() and number > @highest
   claim @is_valid() and @is_in_step(counts, old self, old counts)
   claim counts.has_same_arrivals(old counts) and counts.has_same_reordering(old counts)
@@ -168,7 +168,7 @@ fn Run.advance_to(edit self, number: Int, delay: Duration, edit counts: Counts) 
   @received = proof_only(@received.with_key(number))
 }
 
-fn Run.slide(edit self, status: Status, edit counts: Counts) {
+inline fn Run.slide(edit self, status: Status, edit counts: Counts) {
   dropped = @window.slide(status)
   if dropped == :hole {
     @lose(1, edit counts)

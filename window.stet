@@ -52,14 +52,16 @@ internal fn Window.set(edit self, behind: Int, status: Status) {
 }
 
 // Takes in the next number and drops the oldest. Returns the status of the one that it dropped.
-internal fn Window.slide(edit self, status: Status) -> Status {
+internal inline fn Window.slide(edit self, status: Status) -> Status {
   claim @size == old @size and @status(0) == status and result == (old self).status(@size - 1)
   claim every behind in 1..@size { @status(behind) == (old self).status(behind - 1) }
   claim @has_swapped(result, status, old self)
 
   dropped = @status(@size - 1)
   @highest_slot = @slot(@size - 1)
-  @set(0, status)
+
+  // The new number takes the dropped one's bits, which are usually right already.
+  if status != dropped { @set(0, status) }
   proof count_after_slide(old self, self, :hole, @size)
   proof count_after_slide(old self, self, :overdue, @size)
   dropped
