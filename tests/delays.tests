@@ -1,5 +1,6 @@
 import linkmeter { Counts, Meter, Options }
-import ./helpers { playout, send_timed, timed_total }
+import random
+import ./helpers { playout, send_timed, small, timed_total }
 
 // Returns the numbers of the messages that were counted as overdue when they arrived.
 fn overdue_among(messages: [(Int, Int)], options: Options = playout) -> List<Int> {
@@ -68,4 +69,41 @@ test "a return begins the blocks afresh" {
   messages = before[..] + [(1_002, 9_200), (1_001, 9_300), (1_003, 9_200)]
   expect overdue_among(messages) == [501, 1_001]
   expect timed_total(messages) is Counts { max_delay: 100ms, dropouts: 2, dropout_misses: 2, .. }
+}
+
+test "clocks that drift apart make nothing overdue in an hour" {
+  drift = each(2us, -2us)  // That's 360 ms in all.
+  var meter = Meter.new(playout)
+  for nth in 0..180_000 {
+    _ = meter.record(nth % 65_536, nth * 20ms, nth * (20ms + drift))
+  }
+
+  expect meter.totals().overdue == 0 and meter.totals().max_delay == max(999 * drift, 0s)
+}
+
+fn without_delays(counts: Counts) -> Counts {
+  Counts {
+    ..counts,
+    on_time: 0,
+    overdue: 0,
+    max_delay: 0s,
+    dropouts: 0,
+    dropout_misses: 0,
+    max_dropout: 0,
+    open_misses: 0,
+  }
+}
+
+test "the deadline and the span change no outcome, and no other count" (seed: Int) {
+  options = Options { ..small, deadline: each(0s, 40ms), baseline_span: each(1, 7) }
+  var rng = random.new(seed), plain = Meter.new(small), timed = Meter.new(options), sequence = 0
+  for _ in 0..200 {
+    step = if rng.below(10) == 0 { rng.below(256) } else { rng.below(7) - 2 }
+    sequence = (sequence + step).floor_mod(small.modulus)
+    transit = rng.below(100) * 1ms
+    expect timed.record(sequence, 0s, transit) == plain.record(sequence, 0s, transit)
+    expect without_delays(timed.report().change) == without_delays(plain.report().change)
+  }
+
+  expect without_delays(timed.finish().total) == without_delays(plain.finish().total)
 }

@@ -1,5 +1,5 @@
 import linkmeter { Counts, Options }
-import ./helpers { deliver, meter_after, total_of }
+import ./helpers { deliver, meter_after, playout, timed_total, total_of }
 
 test "the largest jumps of a 32-bit number are counted without visiting them" {
   modulus = 1 << 32
@@ -24,4 +24,21 @@ test "a long clean stream stays clean through many wraps" {
   for nth in 0..300_000 { _ = deliver(edit meter, nth % 65_536) }
   expect meter.finish().total
     == Counts { expected: 300_000, received: 300_000, arrivals: 300_000, on_time: 300_000 }
+}
+
+test "a dropout across the largest jumps is counted without visiting them" {
+  modulus = 1 << 32
+  step = modulus - 101
+  options = Options { ..playout, modulus, max_ahead: step, baseline_span: Int.max_value() }
+  messages = List.filled_by(1_001, nth => (nth * step % modulus, if nth == 0 { 30 } else { 130 }))
+  total = timed_total(messages, options)
+  expect total.overdue == 1_000 and total.dropouts == 1 and total.max_dropout == 1_000 * step
+}
+
+test "a delay stops at the longest Duration" {
+  longest = (1 << 60) * 1us
+  var meter = meter_after([], playout)
+  _ = meter.record(0, longest, -longest)
+  _ = meter.record(1, -longest, longest)
+  expect meter.totals().overdue == 1 and meter.totals().max_delay == longest
 }

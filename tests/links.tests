@@ -64,6 +64,29 @@ test "it finds just the losses and copies that a link made, through delays and w
   expect total.burst_losses == bursts.sum() and total.max_burst == (bursts.max() else 0)
 }
 
+// The first message is as quick as any and stays in the baseline, so the meter's delays are the
+// link's. A listener hears each number that has a copy within the deadline.
+test "it finds just the dropouts that a listener hears" (seed: Int) {
+  ticks = each(0, 30, 60)
+  options = Options { deadline: ticks * 1ms }
+  var rng = random.new(seed), meter = Meter.new(options), heard = Set<Int>()
+  first = options.modulus - rng.below(delivered)
+  var deliveries = transmit(first + 1, options, edit rng).deliveries, highest = first
+  deliveries.insert(0, Delivery { number: first, tick: first })
+  for delivery in deliveries {
+    _ = meter.record(delivery.number % options.modulus, delivery.number * 1ms, delivery.tick * 1ms)
+    if delivery.tick <= delivery.number + ticks { heard.add(delivery.number) }
+    highest = max(highest, delivery.number)
+    if rng.below(20) == 0 { _ = meter.report() }
+  }
+
+  sounds = heard.keys().sorted() + [highest + 1]
+  silences = numbers(1, sounds.size).map(at => sounds[at] - sounds[at - 1] - 1)
+  total = meter.finish().total
+  expect total.on_time == heard.size and total.dropouts == silences.count(length => length > 0)
+  expect total.dropout_misses == silences.sum() and total.max_dropout == silences.max()
+}
+
 // Records the numbers from..to in order.
 fn send(edit meter: Meter, from: Int, to: Int, options: Options) {
   for number in from..to { _ = deliver(edit meter, number % options.modulus) }

@@ -107,3 +107,28 @@ test "with its spare room, a run takes at most two bits for each number in its w
 
   expect 0 < allocated <= 2 * window.ceil_div(64) * 8
 }
+
+test "a deadline costs another bit for each number in the window, whatever the span" {
+  window = each(1, 64, 200)
+  baseline_span = each(1, 500, Int.max_value())
+  var meter = Meter.new(Options { window, max_behind: 300, deadline: 80ms, baseline_span })
+  var highest = 1_000
+  for round in 0..10 {
+    send_rough_traffic(edit meter, edit highest, round < 5, round)
+    expect heap_size(meter) <= 2 * window.ceil_div(64) * 8
+  }
+
+  expect sim.bytes_allocated(() => send_rough_traffic(edit meter, edit highest, false, 10)) == 0
+  expect meter.totals().overdue > 1_000 and meter.totals().restarts > 500
+}
+
+test "with a deadline and its spare room, a run takes at most four bits for each number" {
+  window = each(1, 64, 65, 200, 1_025)
+  step = each(2, 100, 3_000)
+  var meter = Meter.new(Options { window, max_behind: 2_000, deadline: 0s })
+  allocated = sim.bytes_allocated(() => {
+    for nth in 0..2_000 { _ = meter.record(nth * step % 65_536, 0s, nth * 1ms) }
+  })
+
+  expect allocated <= 4 * window.ceil_div(64) * 8 and meter.totals().overdue == 1_999
+}

@@ -2,7 +2,7 @@
 // give.
 
 import linkmeter { Counts, Options }
-import ./helpers { numbers, total_of }
+import ./helpers { numbers, playout, timed_total, total_of }
 
 test "two stale numbers in a row read as a restart, unless max_behind covers them" {
   stale_pair = [1_000, 1_001, 800, 801, 1_002]
@@ -49,4 +49,13 @@ test "a straggler from before a real restart can be a return, and the restart is
 test "a copy from just below a return makes the numbers between them lost" {
   sequences = numbers(0, 5_000) + [2_100, 2_101, 5_000, 4_990] + numbers(5_001, 6_000)
   expect total_of(sequences) is Counts { restarts: 1, reordered: 1, lost: 9, .. }
+}
+
+test "a run's first messages are on time, however much quicker the later ones are" {
+  expect timed_total([(0, 900), (1, 900), (2, 30)]) is Counts { overdue: 0, max_delay: 0s, .. }
+}
+
+test "a number that's too late stays lost, even if it met the deadline" {
+  expect timed_total([(0, 30), (2, 30), (3, 30), (1, 80)], Options { ..playout, window: 2 })
+    is Counts { too_late: 1, lost: 1, dropouts: 1, .. }
 }
