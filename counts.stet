@@ -167,10 +167,12 @@ internal fn Counts.close_dropout(edit self, length: Int) {
   @max_dropout = max(@max_dropout, length)
 }
 
-// Whether each number is counted in just one way, and so is each loss.
+// Whether each number is counted in just one way, and so is each loss and each miss.
 internal spec fn Counts.numbers_add_up(self) -> Bool {
   @expected == @received + @pending + @lost
     and @lost == @single_losses + @burst_losses + @open_losses
+    and @received == @on_time + @overdue
+    and @lost + @overdue == @dropout_misses + @open_misses
 }
 
 // Whether each message is counted in just one way too.
@@ -178,7 +180,8 @@ internal spec fn Counts.adds_up(self) -> Bool {
   @numbers_add_up() and @arrivals == @received + @duplicates + @too_late + @strays + @held
 }
 
-// Whether all that has happened since before is that some pending numbers were lost.
+// Whether all that has happened since before is that some pending numbers were lost, and some
+// bursts and dropouts ended.
 internal spec fn Counts.only_lost_since(self, before: Counts) -> Bool {
   @lost >= before.lost
     and (@numbers_add_up() or not before.numbers_add_up())
@@ -191,6 +194,10 @@ internal spec fn Counts.only_lost_since(self, before: Counts) -> Bool {
       burst_losses: @burst_losses,
       max_burst: @max_burst,
       open_losses: @open_losses,
+      dropouts: @dropouts,
+      dropout_misses: @dropout_misses,
+      max_dropout: @max_dropout,
+      open_misses: @open_misses,
     }
 }
 
@@ -229,9 +236,16 @@ internal spec fn Counts.has_changed_by(self, change: Counts, earlier: Counts) ->
     and change.bursts == @bursts - earlier.bursts
     and change.burst_losses == @burst_losses - earlier.burst_losses
     and change.open_losses == @open_losses - earlier.open_losses
+    and change.on_time == @on_time - earlier.on_time
+    and change.overdue == @overdue - earlier.overdue
+    and change.dropouts == @dropouts - earlier.dropouts
+    and change.dropout_misses == @dropout_misses - earlier.dropout_misses
+    and change.open_misses == @open_misses - earlier.open_misses
     and @max_displacement == max(earlier.max_displacement, change.max_displacement)
     and @max_burst == max(earlier.max_burst, change.max_burst)
     and @max_jitter == max(earlier.max_jitter, change.max_jitter)
+    and @max_delay == max(earlier.max_delay, change.max_delay)
+    and @max_dropout == max(earlier.max_dropout, change.max_dropout)
 }
 
 internal spec fn Counts.has_lost(self, count: Int, before: Counts) -> Bool {
@@ -248,4 +262,12 @@ internal spec fn Counts.has_closed(self, length: Int, before: Counts) -> Bool {
     and @bursts == before.bursts + Int(length > 1)
     and @burst_losses == before.burst_losses + (if length > 1 { length } else { 0 })
     and @max_burst == (if length > 1 { max(before.max_burst, length) } else { before.max_burst })
+}
+
+// A length of 0 is no dropout.
+internal spec fn Counts.has_closed_dropout(self, length: Int, before: Counts) -> Bool {
+  @dropouts == before.dropouts + Int(length > 0)
+    and @dropout_misses == before.dropout_misses + length
+    and @max_dropout
+      == (if length > 0 { max(before.max_dropout, length) } else { before.max_dropout })
 }

@@ -1,15 +1,22 @@
-// Every number that a run has received. Only proofs keep this, so that claims can say what the
-// counts mean without speaking of the window's bits.
+// Every number that a run has received, and which were overdue. Only proofs keep this, so that
+// claims can say what the counts mean without speaking of the window's bits.
 
 import ./counts { Counts }
+import ./window { Status }
 
 // The observed range is lowest..=highest.
-internal spec data History { lowest: Int, highest: Int, received: SpecSet<Int> }
+internal spec data History {
+  lowest: Int,
+  highest: Int,
+  received: SpecSet<Int>,
+  overdue: SpecSet<Int>,
+}
 
-// Whether the range is just wide enough for the numbers that were received.
+// Whether the range is just wide enough for the numbers that were received, and only those are
+// overdue.
 internal spec fn History.is_valid(self) -> Bool {
   @received.has(@lowest) and @received.has(@highest) and every number: Int {
-    if @received.has(number) { @lowest <= number <= @highest }
+    if @received.has(number) { @lowest <= number <= @highest } else { not @overdue.has(number) }
   }
 }
 
@@ -17,11 +24,19 @@ internal spec fn History.is_missing(self, number: Int) -> Bool {
   @lowest <= number <= @highest and not @received.has(number)
 }
 
-internal spec fn History.with_number(self, number: Int) -> History {
+internal spec fn History.status(self, number: Int) -> Status {
+  if @is_missing(number) { :hole } else if @overdue.has(number) { :overdue } else { :on_time }
+}
+
+// This is only asked of a number that has left the window, so one that's missing is lost.
+spec fn History.is_missed(self, number: Int) -> Bool { @is_missing(number) or @overdue.has(number) }
+
+internal spec fn History.with_number(self, number: Int, is_overdue: Bool) -> History {
   History {
     lowest: min(@lowest, number),
     highest: max(@highest, number),
     received: @received.with_key(number),
+    overdue: if is_overdue { @overdue.with_key(number) } else { @overdue },
   }
 }
 
@@ -52,9 +67,31 @@ spec fn History.gap_below(self, end: Int) -> Int {
   if @is_missing(end - 1) { @gap_below(end - 1) + 1 } else { 0 }
 }
 
+// Whether exactly this many numbers in a row are missed just below end.
+internal spec fn History.has_misses(self, length: Int, end: Int) -> Bool {
+  length >= 0
+    and not @is_missed(end - length - 1)
+    and every number in end - length..end { @is_missed(number) }
+}
+
+spec fn History.misses_below(self, end: Int) -> Int {
+  decreases end - @lowest
+  claim result >= 0
+  claim if @is_valid() { @has_misses(result, end) }
+
+  if end > @lowest and @is_missed(end - 1) { @misses_below(end - 1) + 1 } else { 0 }
+}
+
+// Returns the length of the dropout just below a number that was on time or is beyond the range,
+// and 0 for any other number.
+spec fn History.dropout_ended_by(self, number: Int) -> Int {
+  if @is_missed(number) { 0 } else { @misses_below(number) }
+}
+
 // Whether the losses in counts are those in counted, and those that the numbers from..to settle as
 // they leave the window. Each missing one is lost, and each received one ends the gap below it. A
-// gap of one is a single loss, and a longer one is a burst.
+// gap of one is a single loss, and a longer one is a burst. Each that isn't missed also ends the
+// dropout below it.
 internal spec fn History.has_settled(
   self,
   from: Int,
@@ -69,6 +106,9 @@ internal spec fn History.has_settled(
     and counts.bursts == counted.bursts + numbers.count(n => @gap_ended_by(n) > 1)
     and counts.burst_losses == counted.burst_losses + numbers.sum(n => @burst_ended_by(n))
     and counts.max_burst == @longest_burst(from, to, counted.max_burst)
+    and counts.dropouts == counted.dropouts + numbers.count(n => @dropout_ended_by(n) > 0)
+    and counts.dropout_misses == counted.dropout_misses + numbers.sum(n => @dropout_ended_by(n))
+    and counts.max_dropout == @longest_dropout(from, to, counted.max_dropout)
 }
 
 spec fn History.burst_ended_by(self, number: Int) -> Int {
@@ -84,17 +124,27 @@ spec fn History.longest_burst(self, from: Int, to: Int, record: Int) -> Int {
   if @gap_ended_by(to - 1) > 1 { max(longest, @gap_ended_by(to - 1)) } else { longest }
 }
 
-// The next number to leave the window is lost, or ends the gap that's open.
+spec fn History.longest_dropout(self, from: Int, to: Int, record: Int) -> Int {
+  decreases to - from
+
+  if to <= from { return record }
+  longest = @longest_dropout(from, to - 1, record)
+  if @dropout_ended_by(to - 1) > 0 { max(longest, @dropout_ended_by(to - 1)) } else { longest }
+}
+
+// The next number to leave the window is lost, or ends the gap that's open. Unless it's missed, it
+// ends the open dropout too.
 internal proof fn settles_next(
   history: History,
   from: Int,
   next: Int,
   open: Int,
+  misses: Int,
   after: Counts,
   counts: Counts,
   counted: Counts,
 ) {
-  require history.is_valid(), from <= next <= history.highest
+  require history.is_valid(), from <= next <= history.highest + 1
   require history.has_settled(from, next, counts, counted), history.has_gap(open, next)
   require if history.is_missing(next) {
     after.has_lost(1, counts)
@@ -102,9 +152,12 @@ internal proof fn settles_next(
     after.has_closed(open, counts)
   }
 
+  require history.has_misses(misses, next)
+  require after.has_closed_dropout(if history.is_missed(next) { 0 } else { misses }, counts)
   claim history.has_settled(from, next + 1, after, counted)
 
   prove open == history.gap_below(next)
+  prove misses == history.misses_below(next)
 }
 
 // A stretch of missing numbers can be lost all at once.
@@ -120,7 +173,7 @@ internal proof fn settles_stretch(
   require history.is_valid(), from <= next, count >= 0
   require history.has_settled(from, next, counts, counted)
   require every number in next..next + count { history.is_missing(number) }
-  require after.has_lost(count, counts)
+  require after.has_lost(count, counts), after.has_closed_dropout(0, counts)
   claim history.has_settled(from, next + count, after, counted)
 
   if count > 0 {

@@ -42,6 +42,10 @@ internal fn Jitter.add(edit self, transit: Duration) {
 // and that step isn't jitter. With none, the next message is compared with nothing, like the first.
 internal fn Jitter.rebase(edit self, transit: Duration?) { @last_transit = transit }
 
+internal spec fn Jitter.is_rebased(self, transit: Duration?, before: Jitter) -> Bool {
+  @last_transit == transit and @scaled == before.scaled
+}
+
 // Whether this is the earlier estimate, moved as the RFC says by the change from one transit time
 // to the next. The very first message, or a return, has nothing to be compared with.
 internal spec fn Jitter.has_measured(

@@ -39,6 +39,7 @@ pub type Meter {
   // The counts are of what's really in the window.
   claim @reported.pending + @recent.pending == @sender.hole_count()
   claim @reported.open_losses + @recent.open_losses == @sender.open_losses()
+  claim @reported.open_misses + @recent.open_misses == @sender.open_misses()
   claim @reported.held + @recent.held == @sender.held_count()
 
 pub fn Meter.new(settings: Options = Options {}) -> Meter fails InvalidOptions {
@@ -118,6 +119,7 @@ pub fn Meter.report(edit self) -> Report {
 pub fn Meter.finish(take self) -> Report {
   claim result.total.adds_up() and result.total.has_changed_by(result.change, old @reported)
   claim result.total.pending == 0 and result.total.held == 0 and result.total.open_losses == 0
+  claim result.total.open_misses == 0
   claim if (old self).totals() returns before {
     result.total.received == before.received and result.total.lost == before.lost + before.pending
   }

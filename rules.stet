@@ -189,8 +189,8 @@ internal spec fn Arrival.holds_newest_jumps(self, after: Stream) -> Bool {
   }
 }
 
-// Losses are settled by the numbers that leave the window, and by no others. At a restart or a
-// return, the rest of the old run leaves it.
+// Losses and dropouts are settled by the numbers that leave the window, and by no others. At a
+// restart or a return, the rest of the old run leaves it.
 internal spec fn Arrival.settles_losses(
   self,
   outcome: Outcome,

@@ -27,8 +27,9 @@ internal type Run {
   internal readonly open_dropout: Size = 0,
   internal readonly baseline: Baseline,
   internal readonly deadline: Duration?,
-  // The meter doesn't store this. It's only for proofs.
+  // The meter doesn't store these. They're only for proofs.
   received: ProofOnly<SpecSet<Int>>,
+  overdue: ProofOnly<SpecSet<Int>>,
 }
 
 internal fn Run.start(
@@ -37,6 +38,8 @@ internal fn Run.start(
   options: Options,
   edit counts: Counts,
 ) -> Run {
+  require options.problem() is none
+
   counts.add_pending(1)
   counts.receive(0s, false)
   Run {
@@ -46,6 +49,7 @@ internal fn Run.start(
     baseline: Baseline.new(options.baseline_span, transit),
     deadline: options.deadline,
     received: proof_only(SpecSet<Int>().with_key(number)),
+    overdue: proof_only(SpecSet<Int>()),
   }
 }
 
@@ -72,9 +76,11 @@ internal fn Run.record(edit self, number: Int, transit: Duration, edit counts: C
   if number < @lowest { @extend_down_to(number, edit counts) }
   if not @window.is_hole(behind) { return :duplicate(number) }
   delay = @baseline.add(transit)
-  @window.set(behind, @judge(delay))
+  status = @judge(delay)
+  @window.set(behind, status)
+  counts.receive(delay, status == :overdue)
   @received = proof_only(@received.with_key(number))
-  counts.receive(delay, @judge(delay) == :overdue)
+  @overdue = proof_only(if status == :overdue { @overdue.with_key(number) } else { @overdue })
   counts.add_reordered(behind)
   :reordered(number)
 }
@@ -86,7 +92,8 @@ internal fn Run.finish(take self, edit counts: Counts) {
   claim counts.only_lost_since(old counts)
   claim counts.pending == old counts.pending - (old self).window.hole_count()
   claim counts.open_losses == old counts.open_losses - old @open_losses
-  claim (old self).history().has_settled((old self).oldest(), old @highest + 1, counts, old counts)
+  claim counts.open_misses == old counts.open_misses - (old self).open_misses()
+  claim (old self).history().has_settled((old self).oldest(), old @highest + 2, counts, old counts)
 
   spec history = @history()
   spec oldest = @oldest()
@@ -94,16 +101,17 @@ internal fn Run.finish(take self, edit counts: Counts) {
     // The oldest numbers have been settled, and the gap just below the next one is still open.
     invariant history.has_settled(oldest, oldest + done, counts, old counts)
       and history.has_gap(@open_losses, oldest + done)
+      and history.has_misses(@open_dropout, oldest + done)
 
     invariant every behind in 0..@window.size {
-      @window.is_hole(behind) == history.is_missing(old @highest + done - behind)
+      @window.status(behind) == history.status(old @highest + done - behind)
     }
 
     invariant @is_in_step(counts, old self, old counts) and counts.only_lost_since(old counts)
 
-    spec (open, counted) = (@open_losses, counts)
+    spec (open, misses, counted) = (@open_losses, @open_dropout, counts)
     @slide(:on_time, edit counts)
-    proof settles_next(history, oldest, oldest + done, open, counts, counted, old counts)
+    proof settles_next(history, oldest, oldest + done, open, misses, counts, counted, old counts)
   }
 }
 
@@ -116,33 +124,36 @@ inline fn Run.advance_to(edit self, number: Int, delay: Duration, edit counts: C
   claim @is_valid() and @is_in_step(counts, old self, old counts)
   claim counts.has_same_arrivals(old counts) and counts.has_same_reordering(old counts)
   claim counts.received == old counts.received + 1
-  claim identical(@history(), (old self).history().with_number(number))
+  claim identical(@history(), (old self).history().with_number(number, @judge(delay) == :overdue))
   claim @history().has_settled((old self).oldest(), @oldest(), counts, old counts)
   claim every other: Int {
     @is_pending(other)
       == (@is_in_window(other) and (old @highest < other < number or (old self).is_pending(other)))
   }
 
+  status = @judge(delay)
   skipped = number - @highest - 1
   counts.add_pending(skipped + 1)
   spec opened = counts
-  spec history = @history().with_number(number)
+  spec history = @history().with_number(number, status == :overdue)
   spec oldest = @oldest()
   for done in 0..min(skipped, @window.size) {
     invariant counts.only_lost_since(opened) and @window.size == old @window.size
     invariant counts.pending - @window.hole_count()
       == opened.pending - (old self).window.hole_count() - done
     invariant counts.open_losses - @open_losses == opened.open_losses - old @open_losses
+    invariant counts.open_misses - @open_misses() == opened.open_misses - (old self).open_misses()
     invariant every behind in 0..@window.size {
-      @window.is_hole(behind) == (behind < done or (old self).window.is_hole(behind - done))
+      @window.status(behind) == history.status(old @highest + done - behind)
     }
 
     invariant history.has_settled(oldest, oldest + done, counts, old counts)
     invariant history.has_gap(@open_losses, oldest + done)
+    invariant history.has_misses(@open_dropout, oldest + done)
 
-    spec (open, counted) = (@open_losses, counts)
+    spec (open, misses, counted) = (@open_losses, @open_dropout, counts)
     @slide(:hole, edit counts)
-    proof settles_next(history, oldest, oldest + done, open, counts, counted, old counts)
+    proof settles_next(history, oldest, oldest + done, open, misses, counts, counted, old counts)
   }
 
   // By now the window is all holes, so sliding in more would leave it as it is.
@@ -160,12 +171,13 @@ inline fn Run.advance_to(edit self, number: Int, delay: Duration, edit counts: C
     )
   }
 
-  spec (open, counted) = (@open_losses, counts)
-  @slide(@judge(delay), edit counts)
-  counts.receive(delay, @judge(delay) == :overdue)
-  proof settles_next(history, oldest, oldest + skipped, open, counts, counted, old counts)
+  spec (open, misses, counted) = (@open_losses, @open_dropout, counts)
+  @slide(status, edit counts)
+  proof settles_next(history, oldest, oldest + skipped, open, misses, counts, counted, old counts)
   @highest = number
+  counts.receive(delay, status == :overdue)
   @received = proof_only(@received.with_key(number))
+  @overdue = proof_only(if status == :overdue { @overdue.with_key(number) } else { @overdue })
 }
 
 inline fn Run.slide(edit self, status: Status, edit counts: Counts) {
@@ -196,17 +208,23 @@ fn Run.extend_down_to(edit self, number: Int, edit counts: Counts) {
   proved require @is_valid() and @is_in_window(number) and number < @lowest
   claim @highest == old @highest and @lowest == number and @is_in_step(counts, old self, old counts)
   claim identical(@received, old @received) and @open_losses == old @open_losses
+  claim identical(@overdue, old @overdue) and @open_dropout == old @open_dropout
   claim counts == Counts { ..old counts, expected: counts.expected, pending: counts.pending }
   claim every behind in 0..@window.size {
-    @window.is_hole(behind)
-      == (number <= @highest - behind < old @lowest or (old self).window.is_hole(behind))
+    @window.status(behind)
+      == if number <= @highest - behind < old @lowest {
+        :hole
+      } else {
+        (old @window).status(behind)
+      }
   }
 
   for missing in number..@lowest {
     invariant @window.hole_count() == (old self).window.hole_count() + missing - number
+    invariant @window.overdue_count() == (old self).window.overdue_count()
     invariant every behind in 0..@window.size {
-      @window.is_hole(behind)
-        == (number <= @highest - behind < missing or (old self).window.is_hole(behind))
+      @window.status(behind)
+        == if number <= @highest - behind < missing { :hole } else { (old @window).status(behind) }
     }
 
     @window.set(@highest - missing, :hole)
@@ -230,20 +248,23 @@ internal spec fn Run.is_pending(self, number: Int) -> Bool {
 
 internal spec fn Run.range_size(self) -> Int { @highest - @lowest + 1 }
 
+internal spec fn Run.open_misses(self) -> Int { @open_dropout + @window.overdue_count() }
+
 internal spec fn Run.history(self) -> History {
-  History { lowest: @lowest, highest: @highest, received: @received }
+  History { lowest: @lowest, highest: @highest, received: @received, overdue: @overdue }
 }
 
 // Returns the lowest number in the window, which is the next to leave it.
 internal spec fn Run.oldest(self) -> Int { @highest - @window.size + 1 }
 
-// The holes are just the numbers in the window that are missing, and the open losses are the gap
-// just behind it.
+// The window has the true status of each of its numbers. The open losses are the gap just behind
+// it, and the open dropout is the missed numbers there.
 internal spec fn Run.is_valid(self) -> Bool {
   @history().is_valid()
     and @history().has_gap(@open_losses, @oldest())
+    and @history().has_misses(@open_dropout, @oldest())
     and every behind in 0..@window.size {
-      @window.is_hole(behind) == @history().is_missing(@highest - behind)
+      @window.status(behind) == @history().status(@highest - behind)
     }
 }
 
@@ -291,6 +312,7 @@ spec fn Run.is_in_step(self, counts: Counts, before: Run, counted: Counts) -> Bo
     and counts.expected - counted.expected == @range_size() - before.range_size()
     and counts.pending - counted.pending == @window.hole_count() - before.window.hole_count()
     and counts.open_losses - counted.open_losses == @open_losses - before.open_losses
+    and counts.open_misses - counted.open_misses == @open_misses() - before.open_misses()
     and counts.lost >= counted.lost
     and (counts.numbers_add_up() or not counted.numbers_add_up())
 }

@@ -35,7 +35,7 @@ internal fn Stream.record(
   proved require @is_valid() and counts.adds_up()
   spec arrival = Arrival { sequence, transit, before: old self, counted: old counts }
   claim @is_valid() and @is_in_step(counts, old self, old counts)
-  claim counts.arrivals == old counts.arrivals + 1
+  claim counts.adds_up() and counts.arrivals == old counts.arrivals + 1
   claim arrival.starts_range(result, self, counts)
   claim arrival.waits_for_confirmation(result, self, counts)
   claim arrival.ignores_skipped_numbers(result, self, counts)
@@ -69,6 +69,7 @@ internal fn Stream.record(
 internal fn Stream.finish(edit self, edit counts: Counts) {
   proved require @is_valid()
   claim @current is none and @jumps.size == 0 and @is_in_step(counts, old self, old counts)
+  claim counts.adds_up() or not (old counts).adds_up()
   claim counts.expected == old counts.expected and counts.received == old counts.received
   claim (old self).has_settled_run(counts, old counts)
   claim counts.has_same_reordering(old counts)
@@ -83,7 +84,7 @@ internal fn Stream.finish(edit self, edit counts: Counts) {
 
 fn Stream.place(edit self, sequence: Int, transit: Duration, edit counts: Counts) -> Outcome {
   require 0 <= sequence < @options.modulus
-  proved require @is_valid()
+  proved require @is_valid() and counts.numbers_add_up()
 
   if @jumps.size > 0 {
     if @jumps.find(@options.previous(sequence)) is some(jump) {
@@ -114,7 +115,11 @@ fn is_return(number: Int, highest: Int, mark: Int?, window: Int) -> Bool {
 
 // Begins a run with one message, which is the stream's first or a return.
 fn Stream.begin_at(edit self, sequence: Int, transit: Duration, edit counts: Counts) -> Outcome {
-  proved require @is_valid()
+  require sequence >= 0
+  proved require @is_valid() and counts.numbers_add_up() and @jumps.size == 0
+  claim @is_valid() and @has_begun_run(sequence, sequence, counts, old self, old counts)
+  claim result == :in_order(sequence) and @mark is none and counts.has_same_arrivals(old counts)
+  claim @jitter.is_rebased(none, old @jitter)
 
   @mark = none
   @jitter.rebase(none)
@@ -125,7 +130,17 @@ fn Stream.begin_at(edit self, sequence: Int, transit: Duration, edit counts: Cou
 
 // Begins a new run with the jump and the number that confirmed it.
 fn Stream.restart_at(edit self, jump: Jump, transit: Duration, edit counts: Counts) -> Outcome {
-  proved require @is_valid()
+  proved require @is_valid() and counts.numbers_add_up() and @jumps.oldest_first().has(jump)
+  claim @is_valid()
+    and @has_begun_run(jump.sequence, jump.sequence + 1, counts, old self, old counts)
+  claim result is :restarted(number) and number == jump.sequence + 1
+  claim old @current is some(ended)
+    and @mark is some(mark)
+    and @options.is_next_like(mark, ended.highest, jump.sequence + 1)
+  claim @jitter.is_rebased(jump.transit, old @jitter)
+  claim counts.restarts == old counts.restarts + 1 and counts.arrivals == old counts.arrivals
+  claim counts.strays == old counts.strays + (old self).held_count() - 1
+  claim counts.duplicates == old counts.duplicates and counts.too_late == old counts.too_late
 
   @jumps.reject_others(edit counts)
   counts.restarts += 1
@@ -133,7 +148,9 @@ fn Stream.restart_at(edit self, jump: Jump, transit: Duration, edit counts: Coun
   @jitter.rebase(jump.transit)
   @finish_run(edit counts)
   var next = Run.start(jump.sequence, jump.transit, @options, edit counts)
+  spec started = counts
   _ = next.record(jump.sequence + 1, transit, edit counts)
+  prove counts.has_lost(0, started) and counts.has_closed_dropout(0, started)
   @current = next
   :restarted(jump.sequence + 1)
 }
@@ -187,14 +204,19 @@ internal spec fn Stream.open_losses(self) -> Int {
   if @current is some(run) { run.open_losses } else { 0 }
 }
 
+internal spec fn Stream.open_misses(self) -> Int {
+  if @current is some(run) { run.open_misses() } else { 0 }
+}
+
 internal spec fn Stream.held_count(self) -> Int { @jumps.size }
 
-// Whether counts has the losses of counted, and those of every number that's still in the window.
+// Whether counts has the losses and dropouts of counted, and those of every number that's still in
+// the window. The number above the highest stands for the run's end, which ends its last dropout.
 internal spec fn Stream.has_settled_run(self, counts: Counts, counted: Counts) -> Bool {
   if @current is some(run) {
-    run.history().has_settled(run.oldest(), run.highest + 1, counts, counted)
+    run.history().has_settled(run.oldest(), run.highest + 2, counts, counted)
   } else {
-    counts.has_lost(0, counted)
+    counts.has_lost(0, counted) and counts.has_closed_dropout(0, counted)
   }
 }
 
@@ -203,9 +225,32 @@ spec fn Stream.is_in_step(self, counts: Counts, before: Stream, counted: Counts)
   @options == before.options
     and counts.pending - counted.pending == @hole_count() - before.hole_count()
     and counts.open_losses - counted.open_losses == @open_losses() - before.open_losses()
+    and counts.open_misses - counted.open_misses == @open_misses() - before.open_misses()
     and counts.held - counted.held == @held_count() - before.held_count()
     and counts.lost >= counted.lost
-    and (counts.adds_up() or not counted.adds_up())
+    and (counts.numbers_add_up() or not counted.numbers_add_up())
+}
+
+// Whether the earlier run has been settled, and a new one has received all of lowest..=highest.
+spec fn Stream.has_begun_run(
+  self,
+  lowest: Int,
+  highest: Int,
+  counts: Counts,
+  before: Stream,
+  counted: Counts,
+) -> Bool {
+  @current is some(run)
+    and run.lowest == lowest
+    and run.highest == highest
+    and @jumps.size == 0
+    and @is_in_step(counts, before, counted)
+    and before.has_settled_run(counts, counted)
+    and counts.expected == counted.expected + run.range_size()
+    and counts.received == counted.received + run.range_size()
+    and counts.lost == counted.lost + before.hole_count()
+    and counts.has_same_reordering(counted)
+    and counts.max_jitter == counted.max_jitter
 }
 
 // Whether a number in the window, arriving as sequence, would be mistaken for a restart.
