@@ -271,3 +271,7 @@ internal spec fn Counts.has_closed_dropout(self, length: Int, before: Counts) ->
     and @max_dropout
       == (if length > 0 { max(before.max_dropout, length) } else { before.max_dropout })
 }
+
+internal spec fn Counts.has_same_delays(self, before: Counts) -> Bool {
+  @on_time == before.on_time and @overdue == before.overdue and @max_delay == before.max_delay
+}

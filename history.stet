@@ -181,3 +181,10 @@ internal proof fn settles_stretch(
     settles_stretch(history, from, next, count - 1, all_but_one, counts, counted)
   }
 }
+
+// Nothing is settled by a number at or below the range's low end.
+internal proof fn settles_nothing(history: History, next: Int, after: Counts, counts: Counts) {
+  require history.is_valid(), next <= history.lowest
+  require history.has_settled(next, next + 1, after, counts)
+  claim after.has_lost(0, counts) and after.has_closed_dropout(0, counts)
+}

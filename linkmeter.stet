@@ -87,6 +87,7 @@ pub fn Meter.record(edit self, sequence: Int, sent: Duration, arrived: Duration)
   claim if succeeds { arrival.measures_displacement(result, @recent) }
   claim if succeeds { arrival.settles_losses(result, @sender, @recent) }
   claim if succeeds { arrival.measures_jitter(result, @sender, @recent) }
+  claim if succeeds { arrival.measures_delay(result, @sender, @recent) }
   claim if succeeds { arrival.holds_newest_jumps(@sender) }
 
   modulus = @sender.options.modulus
@@ -128,6 +129,7 @@ pub fn Meter.finish(take self) -> Report {
 
   // Finishing isn't an arrival.
   claim result.change.has_same_reordering(old @recent)
+  claim result.change.has_same_delays(old @recent)
   claim result.jitter == (old @sender).jitter.estimate()
   claim result.change.max_jitter == old @recent.max_jitter
   claim result.change.arrivals == old @recent.arrivals

@@ -177,6 +177,36 @@ internal spec fn Arrival.measures_jitter(
   }
 }
 
+// Only a received message has a delay, or takes a place in a block. It's judged once, as it
+// arrives. A new run begins the blocks afresh, and a confirmed jump is its first message, which is
+// on time.
+internal spec fn Arrival.measures_delay(
+  self,
+  outcome: Outcome,
+  after: Stream,
+  counts: Counts,
+) -> Bool {
+  after.current is some(run) and match outcome {
+    :restarted(number) => {
+      run.has_judged(number, counts, SpecSet<Int>(), @counted)
+        and any jump in @before.jumps.oldest_first() {
+          jump.sequence == number - 1 and after.transits() == [jump.transit, @transit]
+        }
+    }
+    :in_order(number) | :reordered(number) => {
+      if @before.current is some(earlier) and not @is_return() {
+        after.transits() == @before.transits() + [@transit]
+          and run.has_judged(number, counts, earlier.history().overdue, @counted)
+      } else {
+        after.transits() == [@transit] and run.has_judged(number, counts, SpecSet<Int>(), @counted)
+      }
+    }
+    :duplicate(_) | :too_late(_) | :held => {
+      identical(after.current, @before.current) and counts.has_same_delays(@counted)
+    }
+  }
+}
+
 // The newest four different jumps are held, until a restart or an arrival that's no huge jump. Each
 // keeps the times and the age of its first copy.
 internal spec fn Arrival.holds_newest_jumps(self, after: Stream) -> Bool {

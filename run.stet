@@ -1,6 +1,6 @@
 // Follows one unbroken run of a sender's numbers, which are already extended.
 
-import ./baseline { Baseline }
+import ./baseline { Baseline, last_delay }
 import ./counts { Counts }
 import ./history { History, settles_next, settles_stretch }
 import ./options { Options }
@@ -59,6 +59,14 @@ internal fn Run.record(edit self, number: Int, transit: Duration, edit counts: C
   claim counts.has_same_arrivals(old counts)
   claim @has_recorded(number, result, counts, old self, old counts)
   claim @history().has_settled((old self).oldest(), @oldest(), counts, old counts)
+  claim @deadline == old @deadline and @baseline.span == old @baseline.span
+  claim if result is :in_order(_) | :reordered(_) {
+    @baseline.transits == old @baseline.transits + [transit]
+      and @has_judged(number, counts, old @overdue, old counts)
+  } else {
+    identical(self, old self) and counts.has_same_delays(old counts)
+  }
+
   claim if result is :reordered(_) {
     counts.displacement_sum == old counts.displacement_sum + (@highest - number)
       and counts.max_displacement == max(old counts.max_displacement, @highest - number)
@@ -124,6 +132,8 @@ inline fn Run.advance_to(edit self, number: Int, delay: Duration, edit counts: C
   claim @is_valid() and @is_in_step(counts, old self, old counts)
   claim counts.has_same_arrivals(old counts) and counts.has_same_reordering(old counts)
   claim counts.received == old counts.received + 1
+  claim counts.overdue == old counts.overdue + Int(@judge(delay) == :overdue)
+  claim counts.max_delay == max(old counts.max_delay, delay)
   claim identical(@history(), (old self).history().with_number(number, @judge(delay) == :overdue))
   claim @history().has_settled((old self).oldest(), @oldest(), counts, old counts)
   claim every other: Int {
@@ -304,6 +314,22 @@ internal spec fn Run.has_recorded(
       @is_pending(other)
         == (was_missing and other != number and @is_in_range(other) and @is_in_window(other))
     }
+}
+
+// Whether number, the latest that the run received, is overdue just if its delay exceeds the
+// deadline. The earlier ones that were overdue still are, and no others.
+internal spec fn Run.has_judged(
+  self,
+  number: Int,
+  counts: Counts,
+  earlier: SpecSet<Int>,
+  counted: Counts,
+) -> Bool {
+  delay = last_delay(@baseline.transits, @baseline.span)
+  is_overdue = delay > (@deadline else delay)
+  identical(@overdue, if is_overdue { earlier.with_key(number) } else { earlier })
+    and counts.overdue == counted.overdue + Int(is_overdue)
+    and counts.max_delay == max(counted.max_delay, delay)
 }
 
 // Whether the counts have changed by just as much as the run has.

@@ -4,6 +4,7 @@
 part rules
 
 import ./counts { Counts }
+import ./history { settles_nothing }
 import ./jitter { Jitter }
 import ./jumps { Jump, Jumps }
 import ./options { Options }
@@ -45,6 +46,7 @@ internal fn Stream.record(
   claim arrival.is_counted_as(result, self, counts)
   claim arrival.measures_displacement(result, counts)
   claim arrival.settles_losses(result, self, counts)
+  claim arrival.measures_delay(result, self, counts)
   claim arrival.measures_jitter(result, self, counts) and arrival.holds_newest_jumps(self)
 
   prove every number: Int { not @takes_for_confirmation(number, sequence) } by {
@@ -72,7 +74,7 @@ internal fn Stream.finish(edit self, edit counts: Counts) {
   claim counts.adds_up() or not (old counts).adds_up()
   claim counts.expected == old counts.expected and counts.received == old counts.received
   claim (old self).has_settled_run(counts, old counts)
-  claim counts.has_same_reordering(old counts)
+  claim counts.has_same_reordering(old counts) and counts.has_same_delays(old counts)
   claim identical(@jitter, old @jitter) and counts.max_jitter == old counts.max_jitter
   claim counts.arrivals == old counts.arrivals and counts.restarts == old counts.restarts
   claim counts.strays == old counts.strays + (old self).held_count()
@@ -119,7 +121,7 @@ fn Stream.begin_at(edit self, sequence: Int, transit: Duration, edit counts: Cou
   proved require @is_valid() and counts.numbers_add_up() and @jumps.size == 0
   claim @is_valid() and @has_begun_run(sequence, sequence, counts, old self, old counts)
   claim result == :in_order(sequence) and @mark is none and counts.has_same_arrivals(old counts)
-  claim @jitter.is_rebased(none, old @jitter)
+  claim @jitter.is_rebased(none, old @jitter) and @transits() == [transit]
 
   @mark = none
   @jitter.rebase(none)
@@ -137,7 +139,7 @@ fn Stream.restart_at(edit self, jump: Jump, transit: Duration, edit counts: Coun
   claim old @current is some(ended)
     and @mark is some(mark)
     and @options.is_next_like(mark, ended.highest, jump.sequence + 1)
-  claim @jitter.is_rebased(jump.transit, old @jitter)
+  claim @jitter.is_rebased(jump.transit, old @jitter) and @transits() == [jump.transit, transit]
   claim counts.restarts == old counts.restarts + 1 and counts.arrivals == old counts.arrivals
   claim counts.strays == old counts.strays + (old self).held_count() - 1
   claim counts.duplicates == old counts.duplicates and counts.too_late == old counts.too_late
@@ -150,7 +152,7 @@ fn Stream.restart_at(edit self, jump: Jump, transit: Duration, edit counts: Coun
   var next = Run.start(jump.sequence, jump.transit, @options, edit counts)
   spec started = counts
   _ = next.record(jump.sequence + 1, transit, edit counts)
-  prove counts.has_lost(0, started) and counts.has_closed_dropout(0, started)
+  proof settles_nothing(next.history(), next.oldest() - 1, counts, started)
   @current = next
   :restarted(jump.sequence + 1)
 }
@@ -168,6 +170,8 @@ internal spec fn Stream.is_valid(self) -> Bool {
     run.is_valid()
       and run.highest >= 0
       and run.window.size == @options.window
+      and run.deadline == @options.deadline
+      and run.baseline.span == @options.baseline_span
       and every jump in @jumps.oldest_first() {
         0 <= jump.sequence < @options.modulus and @is_huge_jump(jump.sequence)
       }
@@ -208,6 +212,11 @@ internal spec fn Stream.open_misses(self) -> Int {
   if @current is some(run) { run.open_misses() } else { 0 }
 }
 
+// Returns the transit times of the current run's received messages, in the order that they arrived.
+internal spec fn Stream.transits(self) -> [Duration] {
+  if @current is some(run) { run.baseline.transits } else { [] }
+}
+
 internal spec fn Stream.held_count(self) -> Int { @jumps.size }
 
 // Whether counts has the losses and dropouts of counted, and those of every number that's still in
@@ -243,6 +252,7 @@ spec fn Stream.has_begun_run(
   @current is some(run)
     and run.lowest == lowest
     and run.highest == highest
+    and run.has_judged(highest, counts, SpecSet<Int>(), counted)
     and @jumps.size == 0
     and @is_in_step(counts, before, counted)
     and before.has_settled_run(counts, counted)
