@@ -53,3 +53,37 @@ pub fn restart_is_found(edit stream: Stream, jump: Int, between: [Int], transit:
 
   stream.record((jump + 1) % stream.options.modulus, transit, edit counts) is :restarted(_)
 }
+
+// A steady link isn't blamed, whatever its clocks say. Nothing is overdue unless there's a
+// deadline, and some message in its run was quicker by more than that.
+pub fn overdue_has_a_cause(
+  edit stream: Stream,
+  sequence: Int,
+  transit: Duration,
+) -> ProofOnly<Bool> {
+  proved require stream.is_valid()
+  claim result
+
+  var counts = Counts {}
+  _ = stream.record(sequence, transit, edit counts)
+  proof_only(
+    counts.overdue == 0
+      or (stream.options.deadline is some(deadline)
+        and any quicker in stream.transits() { transit - quicker > deadline })
+  )
+}
+
+// The end of a block can't hide a spike. A message that a run receives is overdue if the one before
+// it was quicker by more than the deadline.
+pub fn spike_is_overdue(edit stream: Stream, sequence: Int, transit: Duration) -> ProofOnly<Bool> {
+  proved require stream.is_valid()
+  claim result
+
+  var counts = Counts {}
+  _ = stream.record(sequence, transit, edit counts)
+  spec transits = stream.transits()
+  spec is_spike = stream.options.deadline is some(deadline)
+    and transits.size >= 2
+    and transit - transits[transits.size - 2] > deadline
+  proof_only(counts.received == 0 or not is_spike or counts.overdue == 1)
+}
