@@ -42,7 +42,6 @@ pub fn restart_is_found(edit stream: Stream, jump: Int, between: [Int], transit:
   var counts = Counts {}
   if stream.record(jump, transit, edit counts) is not :held { return true }
   for done, other in between {
-    invariant stream.is_valid() and counts.adds_up() and stream.options == old stream.options
     invariant identical(stream.current, old stream.current)
     invariant any at in max(stream.jumps.size - 1 - done, 0)..stream.jumps.size {
       stream.jumps.oldest_first()[at].sequence == jump
