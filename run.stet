@@ -23,8 +23,9 @@ internal type Run {
   internal readonly window: Window,
   // How many holes have left the window since a received number last did.
   internal readonly open_losses: Size = 0,
-  // How many missed numbers have left it since one that was on time did.
-  internal readonly open_dropout: Size = 0,
+  // How many missed numbers have left it since one that was on time did. That can span any number
+  // of gaps, so it may not fit in a Size.
+  internal readonly open_dropout: Int = 0,
   internal readonly baseline: Baseline,
   internal readonly deadline: Duration?,
   // The meter doesn't store these. They're only for proofs.

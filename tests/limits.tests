@@ -42,3 +42,14 @@ test "a delay stops at the longest Duration" {
   _ = meter.record(1, -longest, longest)
   expect meter.totals().overdue == 1 and meter.totals().max_delay == longest
 }
+
+test "a dropout can be longer than any Size" {
+  set_time_limit(120s)
+  modulus = 1 << 32
+  step = modulus - 101
+  jumps = 17_000_000
+  options = Options { ..playout, modulus, window: 1, max_ahead: step, baseline_span: jumps }
+  var meter = meter_after([0], options)
+  for nth in 1..=jumps { _ = meter.record(nth * step % modulus, 0s, 1s) }
+  expect meter.finish().total.max_dropout == jumps * step
+}
