@@ -1,5 +1,5 @@
 # linkmeter
-Summarizes numbered arrivals as loss, duplication, reordering, jitter and loss bursts, using a small window of bits and storing none of the messages.
+Summarizes numbered arrivals as loss, duplication, reordering, jitter, loss bursts, overdue messages and dropouts, using a small window of bits and storing none of the messages.
 
 Add it to a program with `stet add PATH/TO/THIS/FOLDER net/linkmeter`, and keep one meter for each sender:
 
@@ -51,8 +51,10 @@ The two times are Durations since any fixed origins, such as a media timestamp a
 | Reordering | `reordered`, `displacement_sum`, `max_displacement`, `mean_displacement()` |
 | Losses | `lost` = `single_losses` + `burst_losses` + `open_losses`, and `bursts`, `max_burst`, `mean_burst()` |
 | Jitter, as in RFC 3550 | `max_jitter` |
+| Delay | `received` = `on_time` + `overdue`, and `max_delay` |
+| Dropouts | `lost` + `overdue` = `dropout_misses` + `open_misses`, and `dropouts`, `max_dropout`, `mean_dropout()`, `miss_rate()` |
 
-In a `change`, `pending`, `held` and `open_losses` can be negative, and each `max_` field is the largest since the last report. Only higher numbers move the window, so holes stay pending while the sender is silent.
+In a `change`, `pending`, `held`, `open_losses` and `open_misses` can be negative, and each `max_` field is the largest since the last report, or zero. Only higher numbers move the window, so holes stay pending while the sender is silent.
 
 ## Options
 | Option | Default | Meaning |
@@ -61,8 +63,46 @@ In a `change`, `pending`, `held` and `open_losses` can be negative, and each `ma
 | `window` | 64 | How many numbers are tracked, counting the highest. A hole that leaves it is lost. |
 | `max_behind` | 100 | A number that's further behind the highest is a huge jump. It has to be at least `window`. |
 | `max_ahead` | 3,000 | A number that's further ahead is a huge jump. |
+| `deadline` | none | A received message whose delay is more than this is overdue. It can be zero, but not negative. |
+| `baseline_span` | 500 | How many received messages are in each block that delay is measured from. It has to be at least 1. |
 
 A huge jump is taken for a restart if the number after it follows, and otherwise for a stray. So set `max_behind` above the worst lateness that you expect, and `max_ahead` above the longest outage. Their sum has to be less than `modulus`, so for an 8-bit number you might write `Options { modulus: 256, window: 32, max_behind: 64, max_ahead: 127 }`.
+
+## Overdue messages and dropouts
+A message that misses its turn to be played is as bad as a lost one. To count those, set `deadline` to the length of your playout buffer:
+
+```stet
+import net/linkmeter { Meter, Options }
+
+fn main() {
+  var meter = Meter.new(Options { deadline: 80ms })
+  _ = meter.record(0, 0ms, 30ms)    // The quickest takes 30 ms.
+  _ = meter.record(4, 80ms, 110ms)
+  _ = meter.record(1, 20ms, 130ms)  // This takes 80 ms longer, and is just on time.
+  _ = meter.record(2, 40ms, 151ms)  // This is overdue, and 3 never comes.
+
+  total = meter.finish().total
+  Console.print("overdue {total.overdue}, lost {total.lost}, max delay {total.max_delay}")
+  Console.print("dropouts {total.dropouts}, longest {total.max_dropout}")
+}
+```
+```
+overdue 1, lost 1, max delay 81ms
+dropouts 1, longest 2
+```
+
+The clocks may disagree and drift, so delay is measured from the quickest recent message. A message's *transit* is its arrival time less its send time. Each run's received messages are taken in blocks of `baseline_span`, in the order that they arrive. A message's *delay* is its transit less the least in the block before, and in its own block up to and including itself.
+- A message is *overdue* if its delay is more than the deadline, and otherwise *on time*. With no deadline, all are on time.
+- An overdue message is still received. It fills its hole, may be reordered, and moves jitter.
+- Duplicates, strays and messages that are too late have no delay, and are in no block.
+- A restart or a return begins the blocks afresh. A held jump counts once it's confirmed, as its run's first message, with its first copy's times.
+
+A number is *missed* if it's lost or was received overdue, and `miss_rate()` is (`lost` + `overdue`) / (`lost` + `received`). A *dropout* is a whole stretch of one or more missed numbers in a run. It's counted when the on-time number after it leaves the window, or its run ends. Until then its numbers are in `open_misses`. Single losses and bursts count only lost numbers.
+
+These are the limits:
+- A run's first messages may be judged too kindly, since a quicker one may not have come yet. The very first is always on time.
+- A lasting rise in transit is forgiven within two blocks.
+- A number that's too late stays lost, even if it met the deadline. So make `window` cover your playout buffer.
 
 ## Restarts and returns
 A meter holds up to four different huge jumps, and `held` counts them. The first of these that fits decides an arrival:
@@ -84,11 +124,11 @@ Numbers alone can't always tell what happened, so distrust the losses around a `
 - A restart goes unconfirmed if each jump becomes a stray before the number after it arrives, as when a link reverses every three messages. Then `strays` keeps rising and `received` doesn't.
 
 ## Speed
-A message takes constant time, plus a step for each number that it skips, up to the size of the window. A restart, a return or `finish` takes a step for each bit of the window. With the defaults, bench/main.stet measured about 15 ns for a message in order, and about 320 ns after the widest gap.
+A message takes constant time, plus a step for each number that it skips, up to the size of the window. A restart, a return or `finish` takes a step for each bit of the window. With the defaults, bench/main.stet measured about 23 ns for a message in order, and about 230 ns after the widest gap.
 
 ## What's proved
 These hold of `Meter.new`, `record`, `totals`, `report` and `finish`, for any options and any arrivals. A run lasts until a restart, a return or `finish`, and a number is missing if its run hasn't received it. A stray or a message that's too late isn't received.
-- The three sums above hold in every total and every change. `expected` grows by just as much as the observed range, and the total `pending` is how many numbers in the window are missing.
+- The five sums above hold in every total and every change. `expected` grows by just as much as the observed range, and the total `pending` is how many numbers in the window are missing.
 - A late arrival inside the window fills its hole and counts as reordered. No number is received twice in a run. Each message is counted as what `record` says that it was.
 - A reordered message's displacement is how far it's behind the highest number, which is at least 1 and less than `window`. No other message has any.
 - A number becomes lost exactly when it's still missing as it leaves the window, or as its run ends. The total `lost` never falls.
@@ -98,19 +138,24 @@ These hold of `Meter.new`, `record`, `totals`, `report` and `finish`, for any op
 - The mark and returns follow the rules above. A return adds just itself to `expected` and `received`, and only the ended run's pending holes become lost.
 - If the arrival just after a restart is the number after the ended run's highest, that call loses nothing, and if it's in order it leaves no hole. Longer stretches of stale messages are only tested.
 - Jitter follows the integer formula in RFC 3550's appendix A.8, in microseconds, and only a received message moves it. At a restart it carries over, and the confirming message is compared with the jump's first copy. A return leaves it as it was, and the next received message is compared with the return. It never moves away from the latest change in transit time, or past it.
+- A received message's delay follows the rules above, and it's counted as overdue exactly when that's more than the deadline. Nothing later changes which it was. No other message has a delay, or a place in a block.
+- Nothing is overdue unless a message in its run was quicker by more than the deadline. A received message always is if the one before it in its run was that much quicker.
+- Each whole stretch of missed numbers is one dropout of its full length, counted when the number after it leaves the window or the run ends. After `finish`, no miss is open.
 - A report's change is its total less the last report's total, except that each `max_` field is the largest since that report. In a total it's the largest of all.
-- `Meter.new` accepts just the options where `1 <= window <= max_behind`, `max_ahead >= 1` and `max_behind + max_ahead < modulus <= 2^32`.
+- `Meter.new` accepts just the options where `1 <= window <= max_behind`, `max_ahead >= 1`, `max_behind + max_ahead < modulus <= 2^32`, `baseline_span >= 1`, and any deadline is at least zero.
 - `record` fails only for a number that's out of range, and then changes nothing.
 
-Each rule is proved from any state that a meter can be in. rules.stet and history.stet have the exact words for one call, and proved.stet for several in a row.
+Each rule is proved from any state that a meter can be in. rules.stet, history.stet and baseline.stet have the exact words for one call, and proved.stet has laws that follow from them.
 
 ## What's only tested
 - Whole streams, in which every field of every report is compared with a model that remembers every message.
 - That the meter finds just the losses and copies that a made-up link made, when its delays fit in the window, and just the losses when it replays stretches of old messages.
 - That it goes on measuring after a restart, on a link that swaps pairs or follows each message with copies.
-- `loss_rate()`, the two means, the default options, and which reason is given for options that are refused.
+- That it finds just the dropouts that a listener would hear on a made-up link, and that clocks which drift slowly make nothing overdue.
+- That two meters which differ only in `deadline` and `baseline_span` give the same outcomes, and the same counts apart from those of delay and dropouts. The other rules are proved for any deadline and span, but no proof compares two meters.
+- `loss_rate()`, `miss_rate()`, the three means, the default options, and which reason is given for options that are refused.
 - That jitter stays within a microsecond of the RFC's formula in real numbers.
-- That a meter's memory stays at a bit for each number in its window, through gaps, strays, restarts and returns, with at most as much again in spare room. The proofs only show that no bit is set beyond the window, and that at most four jumps are held.
+- That a meter's memory stays at a bit for each number in its window, or two with a deadline, through gaps, strays, restarts and returns and whatever `baseline_span` is, with at most as much again in spare room. The proofs only show that no bit is set beyond the window, and that at most four jumps are held.
 
 ## What's checked at run time
 The proofs are about calls that return, and don't rule out a panic. Overflow would panic. The counts have 64 bits, which takes two billion of the largest jumps that any options allow. A difference between times doesn't overflow, but stops at about 36,000 years, as any Duration does.

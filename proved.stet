@@ -1,5 +1,5 @@
-// Laws about several arrivals in a row. Each names a harm, and says nothing of how the stream
-// avoids it. This file is only here for its proofs.
+// Laws about one arrival, or several in a row. Each names a harm, and says nothing of how the
+// stream avoids it. This file is only here for its proofs.
 
 import ./counts { Counts }
 import ./options { steps_together }

@@ -46,3 +46,8 @@ test "a dropout that ends one run isn't joined to one that begins the next" {
   expect timed_total([(0, 30), (1, 130), (40_000, 30), (40_001, 30), (39_999, 130)])
     is Counts { restarts: 1, dropouts: 2, max_dropout: 1, .. }
 }
+
+test "the example of a deadline in README.md gives what it says" {
+  expect timed_total([(0, 30), (4, 30), (1, 110), (2, 111)])
+    is Counts { overdue: 1, lost: 1, max_delay: 81ms, dropouts: 1, max_dropout: 2, .. }
+}
