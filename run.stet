@@ -192,7 +192,7 @@ inline fn Run.advance_to(edit self, number: Int, delay: Duration, edit counts: C
 }
 
 inline fn Run.slide(edit self, status: Status, edit counts: Counts) {
-  dropped = @window.slide(status)
+  dropped = @window.slide(status) else return
   if dropped == :hole {
     @lose(1, edit counts)
     return

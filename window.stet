@@ -9,22 +9,25 @@ internal type Status = on_time | overdue | hole
 // behind the highest, from 0 to size - 1.
 internal type Window {
   internal readonly size: Size,
+  // How many of the highest numbers haven't been settled. The others have been counted already, and
+  // keep their bits only to say which of them were received.
+  internal readonly unsettled: Size,
   highest_slot: Size,
   holes: BitSet,
   overdue: BitSet,
-} where highest_slot < size
+} where highest_slot < size and unsettled <= size
   // A BitSet grows to fit the largest number that it's given, so this limits its memory.
   claim every slot: Int {
     if @holes.has(slot) or @overdue.has(slot) { slot < @size }
   }
 
-// Returns a window with no holes, and nothing overdue.
+// Returns a window with no holes, and nothing overdue or settled.
 internal fn Window.new(size: Size) -> Window {
   require size >= 1
   claim result.size == size and result.hole_count() == 0 and result.overdue_count() == 0
-  claim every behind: Int { result.status(behind) == :on_time }
+  claim result.unsettled == size and every behind: Int { result.status(behind) == :on_time }
 
-  Window { size, highest_slot: 0, holes: BitSet.new(), overdue: BitSet.new() }
+  Window { size, unsettled: size, highest_slot: 0, holes: BitSet.new(), overdue: BitSet.new() }
 }
 
 internal fn Window.status(self, behind: Int) -> Status {
@@ -36,8 +39,8 @@ internal fn Window.status(self, behind: Int) -> Status {
 internal fn Window.is_hole(self, behind: Int) -> Bool { @status(behind) == :hole }
 
 internal fn Window.set(edit self, behind: Int, status: Status) {
-  require 0 <= behind < @size
-  claim @size == old @size and @status(behind) == status
+  require 0 <= behind < @unsettled
+  claim @size == old @size and @unsettled == old @unsettled and @status(behind) == status
   claim every other: Int {
     other == behind or @status(other) == (old self).status(other)
   }
@@ -47,24 +50,41 @@ internal fn Window.set(edit self, behind: Int, status: Status) {
   slot = @slot(behind)
   if status == :hole { @holes.add(slot) } else { @holes.remove(slot) }
   if status == :overdue { @overdue.add(slot) } else { @overdue.remove(slot) }
-  proof count_after_change(old self, self, :hole, behind, @size)
-  proof count_after_change(old self, self, :overdue, behind, @size)
+  proof count_after_change(old self, self, :hole, behind, @unsettled)
+  proof count_after_change(old self, self, :overdue, behind, @unsettled)
 }
 
-// Takes in the next number and drops the oldest. Returns the status of the one that it dropped.
-internal inline fn Window.slide(edit self, status: Status) -> Status {
-  claim @size == old @size and @status(0) == status and result == (old self).status(@size - 1)
+// Takes in the next number and drops the oldest. Returns the status of the one that it dropped, or
+// none if that was settled already.
+internal inline fn Window.slide(edit self, status: Status) -> Status? {
+  claim @size == old @size and @status(0) == status and @unsettled == min(old @unsettled + 1, @size)
+  claim if old @unsettled < @size { result is none } else { result == (old self).status(@size - 1) }
   claim every behind in 1..@size { @status(behind) == (old self).status(behind - 1) }
-  claim @has_swapped(result, status, old self)
+  claim @has_swapped(result else :on_time, status, old self)
 
   dropped = @status(@size - 1)
+  was_settled = @unsettled < @size
+  if was_settled { @unsettled += 1 }
   @highest_slot = @slot(@size - 1)
 
   // The new number takes the dropped one's bits, which are usually right already.
   if status != dropped { @set(0, status) }
-  proof count_after_slide(old self, self, :hole, @size)
-  proof count_after_slide(old self, self, :overdue, @size)
-  dropped
+  proof count_after_slide(old self, self, :hole, @unsettled)
+  proof count_after_slide(old self, self, :overdue, @unsettled)
+  if was_settled { none } else { dropped }
+}
+
+// Settles the oldest number that's still unsettled, and returns its status. It stays in the window.
+internal fn Window.settle_next(edit self) -> Status {
+  require @unsettled > 0
+  claim @size == old @size and @unsettled == old @unsettled - 1 and result == @status(@unsettled)
+  claim every behind: Int { @status(behind) == (old self).status(behind) }
+  claim @has_swapped(result, :on_time, old self)
+
+  @unsettled -= 1
+  proof count_after_change(old self, self, :hole, @unsettled, @unsettled)
+  proof count_after_change(old self, self, :overdue, @unsettled, @unsettled)
+  @status(@unsettled)
 }
 
 fn Window.slot(self, behind: Int) -> Size {
@@ -73,9 +93,10 @@ fn Window.slot(self, behind: Int) -> Size {
   if behind <= @highest_slot { @highest_slot - behind } else { @highest_slot - behind + @size }
 }
 
-internal spec fn Window.hole_count(self) -> Int { @count_within(:hole, @size) }
+// These two leave out the settled numbers.
+internal spec fn Window.hole_count(self) -> Int { @count_within(:hole, @unsettled) }
 
-internal spec fn Window.overdue_count(self) -> Int { @count_within(:overdue, @size) }
+internal spec fn Window.overdue_count(self) -> Int { @count_within(:overdue, @unsettled) }
 
 // Whether the counts are those of before, with one number's status swapped for another.
 spec fn Window.has_swapped(self, removed: Status, added: Status, before: Window) -> Bool {
