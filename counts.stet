@@ -9,15 +9,15 @@ pub data Counts {
   received: Int = 0,
   // Holes that are still in the window, and may yet be filled.
   pending: Int = 0,
-  // Holes that weren't filled before they left the window, or before their run ended.
+  // Holes that weren't filled before they left the window, their run ended or settle was called.
   lost: Int = 0,
 
   // Every message. This is always received + duplicates + too_late + strays + held.
   arrivals: Int = 0,
   // Further copies of a number in the window, or of a jump that's held.
   duplicates: Int = 0,
-  // Messages from behind the window. Each is a duplicate, a number that stays lost, or one from
-  // below the observed range.
+  // Messages from behind the window, or for a number in it that settle gave up on. Each is a
+  // duplicate, a number that stays lost, or one from below the observed range.
   too_late: Int = 0,
   // Huge jumps that are no longer held, and weren't confirmed.
   strays: Int = 0,
@@ -40,7 +40,8 @@ pub data Counts {
   burst_losses: Int = 0,
   max_burst: Int = 0,
   // The lost numbers just behind the window. They become a single loss or a burst when the next
-  // received number leaves it, so lost is always single_losses + burst_losses + open_losses.
+  // received number leaves it, or settle is called. So lost is always single_losses + burst_losses
+  // + open_losses.
   open_losses: Int = 0,
 
   // The highest estimate of jitter just after a message was received.
@@ -53,8 +54,8 @@ pub data Counts {
   max_delay: Duration = 0s,
 
   // A number is missed if it's lost or was received overdue. A dropout is a whole stretch of one or
-  // more of those in a run. It's counted when the on-time number after it leaves the window, or
-  // when its run ends.
+  // more of those in a run. It's counted when the on-time number after it leaves the window or is
+  // settled, or when its run ends.
   dropouts: Int = 0,
   dropout_misses: Int = 0,
   max_dropout: Int = 0,

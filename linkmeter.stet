@@ -95,6 +95,12 @@ pub fn Meter.record(edit self, sequence: Int, sent: Duration, arrived: Duration)
   @sender.record(sequence, arrived - sent, edit @recent)
 }
 
+// Gives up on the pending holes without ending the stream, and returns how many there were. They're
+// lost, and every single loss, burst and dropout that has ended is counted. Call it when you've
+// waited long enough: a message for one of those holes, or from below the run's range, is then too
+// late. It doesn't start a new report.
+pub fn Meter.settle(edit self) -> Int { @sender.settle(edit @recent) }
+
 // Returns the counts since the meter was made, without affecting the next report.
 pub fn Meter.totals(self) -> Counts {
   claim result.adds_up() and result.pending == @sender.hole_count()

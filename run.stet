@@ -11,20 +11,20 @@ pub type Outcome =
   | in_order(Int)   // It's the highest so far, though it may have skipped some.
   | reordered(Int)  // It came after a higher number, and still counts as received.
   | duplicate(Int)
-  | too_late(Int)   // It's behind the window.
+  | too_late(Int)   // It's behind the window, or was settled before it came.
   | held            // It's a huge jump, and later arrivals decide what it was.
   | restarted(Int)  // It confirmed a restart. The new run begins with the number before it.
 
 // The observed range is lowest..=highest. The window ends at highest, and has no holes below
-// lowest.
+// lowest. A number is settled as it leaves the window, or sooner by a call of settle.
 internal type Run {
   internal readonly lowest: Int,
   internal readonly highest: Int,
   internal readonly window: Window,
-  // How many holes have left the window since a received number last did.
+  // How many holes have been settled since a received number last was.
   internal readonly open_losses: Size = 0,
-  // How many missed numbers have left it since one that was on time did. That can span any number
-  // of gaps, so it may not fit in a Size.
+  // How many missed numbers have been settled since one that was on time was. That can span any
+  // number of gaps, so it may not fit in a Size.
   internal readonly open_dropout: Int = 0,
   internal readonly baseline: Baseline,
   internal readonly deadline: Duration?,
@@ -81,7 +81,12 @@ internal fn Run.record(edit self, number: Int, transit: Duration, edit counts: C
   }
 
   behind = @highest - number
-  if behind >= @window.size { return :too_late(number) }
+  if behind >= @window.unsettled {
+    // A settled number can't be received, so the range can't grow down to one either.
+    is_copy = behind < @window.size and number >= @lowest and not @window.is_hole(behind)
+    return if is_copy { :duplicate(number) } else { :too_late(number) }
+  }
+
   if number < @lowest { @extend_down_to(number, edit counts) }
   if not @window.is_hole(behind) { return :duplicate(number) }
   delay = @baseline.add(transit)
@@ -94,8 +99,15 @@ internal fn Run.record(edit self, number: Int, transit: Duration, edit counts: C
   :reordered(number)
 }
 
-// Settles the remaining holes as lost. The highest number leaves last, which ends the last burst.
-// If it was overdue, it takes one slide more to end the last dropout.
+// Counts each unsettled number as if it had left the window, and returns how many were holes. The
+// highest comes last, and ends the last burst. If it was overdue, its dropout stays open.
+internal fn Run.settle(edit self, edit counts: Counts) -> Int {
+  lost = counts.lost
+  while @window.unsettled > 0 { @count(@window.settle_next(), edit counts) }
+  counts.lost - lost
+}
+
+// Settles the remaining holes as lost, and ends the last dropout.
 internal fn Run.finish(take self, edit counts: Counts) {
   proved require @is_valid()
   claim counts.only_lost_since(old counts)
@@ -104,24 +116,8 @@ internal fn Run.finish(take self, edit counts: Counts) {
   claim counts.open_misses == old counts.open_misses - (old self).open_misses()
   claim (old self).history().has_settled((old self).oldest(), old @highest + 2, counts, old counts)
 
-  spec history = @history()
-  spec oldest = @oldest()
-  for done in 0..@window.size + 1 {
-    // The oldest numbers have been settled, and the gap just below the next one is still open.
-    invariant history.has_settled(oldest, oldest + done, counts, old counts)
-      and history.has_gap(@open_losses, oldest + done)
-      and history.has_misses(@open_dropout, oldest + done)
-
-    invariant every behind in 0..@window.size {
-      @window.status(behind) == history.status(old @highest + done - behind)
-    }
-
-    invariant @is_in_step(counts, old self, old counts) and counts.only_lost_since(old counts)
-
-    spec (open, misses, counted) = (@open_losses, @open_dropout, counts)
-    @slide(:on_time, edit counts)
-    proof settles_next(history, oldest, oldest + done, open, misses, counts, counted, old counts)
-  }
+  _ = @settle(edit counts)
+  @count(:on_time, edit counts)
 }
 
 fn Run.judge(self, delay: Duration) -> Status {
@@ -192,15 +188,19 @@ inline fn Run.advance_to(edit self, number: Int, delay: Duration, edit counts: C
 }
 
 inline fn Run.slide(edit self, status: Status, edit counts: Counts) {
-  dropped = @window.slide(status) else return
-  if dropped == :hole {
+  if @window.slide(status) is some(dropped) { @count(dropped, edit counts) }
+}
+
+// Counts the next number to be settled.
+inline fn Run.count(edit self, status: Status, edit counts: Counts) {
+  if status == :hole {
     @lose(1, edit counts)
     return
   }
 
   counts.close_losses(@open_losses)
   @open_losses = 0
-  if dropped == :overdue {
+  if status == :overdue {
     @open_dropout += 1
   } else if @open_dropout > 0 {
     counts.close_dropout(@open_dropout)

@@ -68,6 +68,11 @@ internal fn Stream.record(
   outcome
 }
 
+internal fn Stream.settle(edit self, edit counts: Counts) -> Int {
+  edit current = @current else return 0
+  current.settle(edit counts)
+}
+
 internal fn Stream.finish(edit self, edit counts: Counts) {
   proved require @is_valid()
   claim @current is none and @jumps.size == 0 and @is_in_step(counts, old self, old counts)
