@@ -144,7 +144,9 @@ inline fn Run.advance_to(edit self, number: Int, delay: Duration, edit counts: C
   spec opened = counts
   spec history = @history().with_number(number, status == :overdue)
   spec oldest = @oldest()
-  for done in 0..min(skipped, @window.size) {
+  passed = min(skipped, @window.size - @window.unsettled)
+  for _ in 0..passed { @window.slide_past_settled(:hole) }
+  for done in passed..min(skipped, @window.size) {
     invariant counts.only_lost_since(opened) and @window.size == old @window.size
     invariant counts.pending - @window.hole_count()
       == opened.pending - (old self).window.hole_count() - done
@@ -159,7 +161,7 @@ inline fn Run.advance_to(edit self, number: Int, delay: Duration, edit counts: C
     invariant history.has_misses(@open_dropout, oldest + done)
 
     spec (open, misses, counted) = (@open_losses, @open_dropout, counts)
-    @slide(:hole, edit counts)
+    @count(@window.slide(:hole), edit counts)
     proof settles_next(history, oldest, oldest + done, open, misses, counts, counted, old counts)
   }
 
@@ -179,16 +181,17 @@ inline fn Run.advance_to(edit self, number: Int, delay: Duration, edit counts: C
   }
 
   spec (open, misses, counted) = (@open_losses, @open_dropout, counts)
-  @slide(status, edit counts)
+  if @window.has_settled_numbers() {
+    @window.slide_past_settled(status)
+  } else {
+    @count(@window.slide(status), edit counts)
+  }
+
   proof settles_next(history, oldest, oldest + skipped, open, misses, counts, counted, old counts)
   @highest = number
   counts.receive(delay, status == :overdue)
   @received = proof_only(@received.with_key(number))
   @overdue = proof_only(if status == :overdue { @overdue.with_key(number) } else { @overdue })
-}
-
-inline fn Run.slide(edit self, status: Status, edit counts: Counts) {
-  if @window.slide(status) is some(dropped) { @count(dropped, edit counts) }
 }
 
 // Counts the next number to be settled.

@@ -54,25 +54,40 @@ internal fn Window.set(edit self, behind: Int, status: Status) {
   proof count_after_change(old self, self, :overdue, behind, @unsettled)
 }
 
-// Takes in the next number and drops the oldest. Returns the status of the one that it dropped, or
-// none if that was settled already.
-internal inline fn Window.slide(edit self, status: Status) -> Status? {
-  claim @size == old @size and @status(0) == status and @unsettled == min(old @unsettled + 1, @size)
-  claim if old @unsettled < @size { result is none } else { result == (old self).status(@size - 1) }
+// Takes in the next number and drops the oldest. Returns the status of the one that it dropped,
+// which the caller has to count. If that one is settled already, use slide_past_settled.
+internal inline fn Window.slide(edit self, status: Status) -> Status {
+  proved require @unsettled > 0
+  claim @size == old @size and @status(0) == status and result == (old self).status(@size - 1)
   claim every behind in 1..@size { @status(behind) == (old self).status(behind - 1) }
-  claim @has_swapped(result else :on_time, status, old self)
+  claim @unsettled == old @unsettled
+  claim @has_swapped((old self).status(@unsettled - 1), status, old self)
 
   dropped = @status(@size - 1)
-  was_settled = @unsettled < @size
-  if was_settled { @unsettled += 1 }
   @highest_slot = @slot(@size - 1)
 
   // The new number takes the dropped one's bits, which are usually right already.
   if status != dropped { @set(0, status) }
   proof count_after_slide(old self, self, :hole, @unsettled)
   proof count_after_slide(old self, self, :overdue, @unsettled)
-  if was_settled { none } else { dropped }
+  dropped
 }
+
+// Takes in the next number and drops a settled one. This is apart from slide, since a test there
+// would slow every long gap.
+internal fn Window.slide_past_settled(edit self, status: Status) {
+  require @has_settled_numbers()
+  claim @size == old @size and @status(0) == status and @unsettled == old @unsettled + 1
+  claim every behind in 1..@size { @status(behind) == (old self).status(behind - 1) }
+  claim @has_swapped(:on_time, status, old self)
+
+  @unsettled += 1
+  _ = @slide(status)
+  proof count_after_slide(old self, self, :hole, @unsettled)
+  proof count_after_slide(old self, self, :overdue, @unsettled)
+}
+
+internal fn Window.has_settled_numbers(self) -> Bool { @unsettled < @size }
 
 // Settles the oldest number that's still unsettled, and returns its status. It stays in the window.
 internal fn Window.settle_next(edit self) -> Status {

@@ -12,12 +12,12 @@ test "a hole or an overdue number is dropped after as many slides as the window 
   expect window.status(0) == :on_time and window.status(size) == :on_time
 }
 
-test "a settled number keeps its status, and isn't given again as it's dropped" {
+test "a settled number keeps its status until it's dropped" {
   var window = Window.new(3)
   for status in [Status.hole, :overdue, :hole] { _ = window.slide(status) }
   expect window.settle_next() == :hole and window.settle_next() == :overdue
   expect window.unsettled == 1 and window.status(2) == :hole and window.status(1) == :overdue
-  expect window.slide(:on_time) is none and window.slide(:on_time) is none
+  for _ in 0..2 { window.slide_past_settled(:on_time) }
   expect window.unsettled == 3 and window.slide(:on_time) == :hole
 }
 
