@@ -15,6 +15,8 @@ type Model {
   // The positions of the runs that a return began.
   returns: List<Int> = [],
   mark: Int? = none,
+  // For each run that has been settled, by its position, its highest number at the latest call.
+  settled: Map<Int, Int> = Map(),
   held: List<Message> = [],
   outcomes: List<Outcome> = [],
   displacements: List<Int> = [],
@@ -64,6 +66,7 @@ fn Model.judge(edit self, sequence: Int, transit: Duration) -> Outcome {
 
     if number <= highest - @options.window { return :too_late(number) }
     if numbers.has(number) { return :duplicate(number) }
+    if @was_settled(@runs.size - 1, number) { return :too_late(number) }
     @runs[@runs.size - 1].push(Message { number, transit })
     if number > highest { return :in_order(number) }
     @displacements.push(highest - number)
@@ -82,6 +85,19 @@ fn Model.judge(edit self, sequence: Int, transit: Duration) -> Outcome {
 fn Model.reject_held(edit self) {
   @strays += @held.size
   @held.clear()
+}
+
+fn Model.settle(edit self) -> Int {
+  run = @runs.last() else return 0
+  pending = @tally().fates.count(fate => fate == :pending)
+  @settled[@runs.size - 1] = highest_of(run.map(message => message.number))
+  pending
+}
+
+// Whether a call gave up on this number, in the run at this position. That includes any that were
+// below its range.
+fn Model.was_settled(self, at: Int, number: Int) -> Bool {
+  @settled.get(at) is some(highest) and number <= highest
 }
 
 fn Model.finish(edit self) {
@@ -128,7 +144,7 @@ fn Model.tally(self) -> Tally {
     is_over = @is_finished or at < @runs.size - 1
     highest = highest_of(run)
     for number in lowest_of(run)..=highest {
-      is_settled = is_over or number <= highest - @options.window
+      is_settled = is_over or number <= highest - @options.window or @was_settled(at, number)
       fates.push(if run.has(number) { :received } else if is_settled { :lost } else { :pending })
       if not is_settled { continue }
       if run.has(number) { stretches.push(replace(edit open_losses, 0)) } else { open_losses += 1 }
@@ -150,7 +166,7 @@ fn Model.misses(self) -> Misses {
     is_over = @is_finished or at < @runs.size - 1
     highest = highest_of(is_on_time.keys())
     for number in lowest_of(is_on_time.keys())..=highest {
-      is_settled = is_over or number <= highest - @options.window
+      is_settled = is_over or number <= highest - @options.window or @was_settled(at, number)
       match is_on_time.get(number) {
         none => if is_settled { stretch += 1 }
         some(false) => stretch += 1
@@ -260,7 +276,7 @@ fn share(part: Int, whole: Int) -> F64? {
 
 // A message's number is given relative to the one before, so that most land near the window.
 type Nearby = Int where -8 <= it <= 8
-type Step = next | near(Nearby) | far(u8) | report
+type Step = next | near(Nearby) | far(u8) | report | settle
 
 // Each message gets its own times from seed. Either clock can step back, and so transit times can
 // be negative.
@@ -275,6 +291,10 @@ fn compare(options: Options, steps: [Step], seed: Int) {
       :report => {
         check_report(meter.report(), model, reported)
         reported = model
+        continue
+      }
+      :settle => {
+        expect meter.settle() == model.settle()
         continue
       }
     }
@@ -315,6 +335,18 @@ test "it agrees with the model for any small options" (
   }
 
   compare(options, steps, seed)
+  compare(options, steps.filter(step => step != :settle), seed)
+}
+
+// Returns the steps with calls of settle among them, after about one in every rarity.
+fn with_settling(steps: [Step], rarity: Int, edit rng: random.Rng) -> List<Step> {
+  var mixed = List<Step>()
+  for step in steps {
+    mixed.push(step)
+    if rng.below(rarity) == 0 { mixed.push(:settle) }
+  }
+
+  mixed
 }
 
 test "it agrees with the model on every short stream" {
@@ -332,6 +364,20 @@ test "it agrees with the model on every short stream" {
   }
 }
 
+test "it agrees with the model on every short stream, wherever it's settled" {
+  options = Options { modulus: 10, window: 3, max_behind: 3, max_ahead: 4, deadline: 0s }
+  settled_after = each(1..8)
+  for digits in 0..1_000 {
+    var steps = List<Step>()
+    for at, digit in digits.zero_pad(4).bytes {
+      steps.push(:far(digit - '0'))
+      if (settled_after >> at) & 1 == 1 { steps.push(:settle) }
+    }
+
+    compare(options, steps, digits)
+  }
+}
+
 // Many of the jumps here are confirmed, some after a repeat, and reports fall at every stage.
 test "it agrees with the model on a stream that often restarts" (seed: Int) {
   var rng = random.new(seed), steps = List<Step>()
@@ -346,7 +392,9 @@ test "it agrees with the model on a stream that often restarts" (seed: Int) {
   }
 
   limits = Options { modulus: 40, window: 5, max_behind: 7, max_ahead: 9 }
-  compare(each(limits, Options { ..limits, deadline: 30ms, baseline_span: 3 }), steps, seed)
+  options = each(limits, Options { ..limits, deadline: 30ms, baseline_span: 3 })
+  compare(options, steps, seed)
+  compare(options, with_settling(steps, 6, edit rng), seed)
 }
 
 test "it agrees with the model on a long stream, with a window of several words" {
@@ -362,5 +410,6 @@ test "it agrees with the model on a long stream, with a window of several words"
   }
 
   limits = Options { modulus: 360, window: 130, max_behind: 140, max_ahead: 170 }
-  compare(each(limits, Options { ..limits, deadline: 80ms, baseline_span: 25 }), steps, seed)
+  options = each(limits, Options { ..limits, deadline: 80ms, baseline_span: 25 })
+  compare(options, if each(false, true) { with_settling(steps, 50, edit rng) } else { steps }, seed)
 }
