@@ -1,6 +1,6 @@
 import linkmeter { Counts, Meter, Options }
 import random
-import ./helpers { playout, send_timed, small, timed_total }
+import ./helpers { playout, send_timed, small, timed_total, without_delays }
 
 // Returns the numbers of the messages that were counted as overdue when they arrived.
 fn overdue_among(messages: [(Int, Int)], options: Options = playout) -> List<Int> {
@@ -79,19 +79,6 @@ test "clocks that drift apart make nothing overdue in an hour" {
   }
 
   expect meter.totals().overdue == 0 and meter.totals().max_delay == max(999 * drift, 0s)
-}
-
-fn without_delays(counts: Counts) -> Counts {
-  Counts {
-    ..counts,
-    on_time: 0,
-    overdue: 0,
-    max_delay: 0s,
-    dropouts: 0,
-    dropout_misses: 0,
-    max_dropout: 0,
-    open_misses: 0,
-  }
 }
 
 test "the deadline and the span change no outcome, and no other count" (seed: Int) {

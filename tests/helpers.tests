@@ -34,3 +34,16 @@ pub fn timed_total(messages: [(Int, Int)], options: Options = playout) -> Counts
   send_timed(edit meter, messages)
   meter.finish().total
 }
+
+pub fn without_delays(counts: Counts) -> Counts {
+  Counts {
+    ..counts,
+    on_time: 0,
+    overdue: 0,
+    max_delay: 0s,
+    dropouts: 0,
+    dropout_misses: 0,
+    max_dropout: 0,
+    open_misses: 0,
+  }
+}

@@ -53,3 +53,22 @@ test "a dropout can be longer than any Size" {
   for nth in 1..=jumps { _ = meter.record(nth * step % modulus, 0s, 1s) }
   expect meter.finish().total.max_dropout == jumps * step
 }
+
+test "settling a wide window after every message visits each number once" {
+  window = 1 << 20
+  var meter = meter_after([0], Options { modulus: 1 << 32, window, max_behind: window })
+  for nth in 1..=100_000 {
+    _ = deliver(edit meter, 3 * nth)
+    expect meter.settle() == 2
+  }
+
+  expect meter.totals() is Counts { lost: 200_000, bursts: 100_000, dropouts: 100_000, .. }
+}
+
+test "settling counts a burst as long as the largest jump without visiting it" {
+  modulus = 1 << 32
+  step = modulus - 101
+  var meter = meter_after([0, step], Options { modulus, max_ahead: step })
+  expect meter.settle() == 63
+  expect meter.totals().max_burst == step - 1 and meter.totals().max_dropout == step - 1
+}

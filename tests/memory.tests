@@ -67,6 +67,19 @@ test "holding jumps asks for no memory" {
   expect allocated == 0 and meter.totals().held == 4 and meter.totals().strays == 996
 }
 
+test "settling asks for no memory, and nor does recording after it" {
+  var meter = Meter.new(Options { window: 200, max_behind: 300, deadline: 80ms }), highest = 1_000
+  send_rough_traffic(edit meter, edit highest, false, 0)
+  allocated = sim.bytes_allocated(() => {
+    for round in 1..=10 {
+      _ = meter.settle()
+      send_rough_traffic(edit meter, edit highest, false, round)
+    }
+  })
+
+  expect allocated == 0
+}
+
 test "each restart asks for as much memory as the one before" {
   var meter = Meter.new(), costs = List<Int>()
   for nth in 0..1_000 {

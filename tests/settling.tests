@@ -1,5 +1,6 @@
-import linkmeter { Counts, Meter, Options }
-import ./helpers { deliver, meter_after, numbers, playout, send_timed }
+import linkmeter { Counts, Meter, Options, Report }
+import random
+import ./helpers { deliver, meter_after, numbers, playout, send_timed, small, without_delays }
 
 test "settling loses the pending holes, and counts their burst and dropout" {
   var meter = meter_after(numbers(0, 17) + numbers(20, 30), Options {})
@@ -87,4 +88,63 @@ test "an open dropout can be ended by a hole that's filled after settling" {
   send_timed(edit meter, [(4, 130), (3, 30)])
   expect meter.settle() == 0
   expect meter.totals() is Counts { dropouts: 1, dropout_misses: 2, open_misses: 1, .. }
+}
+
+// Returns a step that's usually near the window, and sometimes a huge jump.
+fn rough_step(edit rng: random.Rng) -> Int {
+  if rng.below(10) == 0 { rng.below(small.modulus) } else { rng.below(9) - 3 }
+}
+
+test "settling leaves nothing pending and no loss open, and a second call changes nothing" (
+  seed: Int,
+) {
+  var meter = Meter.new(Options { ..small, deadline: each(none, 40ms) })
+  var rng = random.new(seed), sequence = 0
+  for _ in 0..200 {
+    sequence = (sequence + rough_step(edit rng)).floor_mod(small.modulus)
+    _ = meter.record(sequence, 0s, rng.below(100) * 1ms)
+    if rng.below(4) != 0 { continue }
+    before = meter.totals()
+    expect meter.settle() == before.pending
+    report = meter.report()
+    expect report.total is Counts { pending: 0, open_losses: 0, .. }
+    expect report.total.lost == before.lost + before.pending
+    expect meter.settle() == 0 and meter.report() == Report { ..report, change: Counts {} }
+  }
+}
+
+test "if nothing arrives behind the highest number, settling doesn't change the last totals" (
+  seed: Int,
+) {
+  options = Options { ..small, window: each(1, 4, 8), deadline: each(none, 40ms), baseline_span: 5 }
+  var rng = random.new(seed), plain = Meter.new(options), settled = Meter.new(options), sequence = 0
+  rarity = 1 + rng.below(8)
+  for _ in 0..300 {
+    next = (sequence + rough_step(edit rng)).floor_mod(options.modulus)
+    transit = rng.below(100) * 1ms
+
+    // Copies of the highest number, strays, restarts and returns all get through.
+    var trial = copy plain
+    outcome = trial.record(next, 0s, transit)
+    if outcome is :reordered(_) | :too_late(_) { continue }
+    plain = trial
+    sequence = next
+    expect settled.record(next, 0s, transit) == outcome
+    if rng.below(rarity) == 0 { _ = settled.settle() }
+  }
+
+  expected = plain.finish()
+  expect settled.finish() == expected
+}
+
+test "the deadline changes nothing that settling counts but dropouts" (seed: Int) {
+  var plain = Meter.new(small), timed = Meter.new(Options { ..small, deadline: 40ms })
+  var rng = random.new(seed), sequence = 0
+  for _ in 0..200 {
+    sequence = (sequence + rough_step(edit rng)).floor_mod(small.modulus)
+    transit = rng.below(100) * 1ms
+    expect timed.record(sequence, 0s, transit) == plain.record(sequence, 0s, transit)
+    if rng.below(4) == 0 { expect timed.settle() == plain.settle() }
+    expect without_delays(timed.report().change) == without_delays(plain.report().change)
+  }
 }
