@@ -28,7 +28,7 @@ internal spec fn History.status(self, number: Int) -> Status {
   if @is_missing(number) { :hole } else if @overdue.has(number) { :overdue } else { :on_time }
 }
 
-// This is only asked of a number that has left the window, so one that's missing is lost.
+// This is only asked of a number that's settled, so one that's missing is lost.
 spec fn History.is_missed(self, number: Int) -> Bool { @is_missing(number) or @overdue.has(number) }
 
 internal spec fn History.with_number(self, number: Int, is_overdue: Bool) -> History {
@@ -88,10 +88,10 @@ spec fn History.dropout_ended_by(self, number: Int) -> Int {
   if @is_missed(number) { 0 } else { @misses_below(number) }
 }
 
-// Whether the losses in counts are those in counted, and those that the numbers from..to settle as
-// they leave the window. Each missing one is lost, and each received one ends the gap below it. A
-// gap of one is a single loss, and a longer one is a burst. Each that isn't missed also ends the
-// dropout below it.
+// Whether the losses in counts are those in counted, and those that the numbers from..to make as
+// they're settled. Each missing one is lost, and each received one ends the gap below it. A gap of
+// one is a single loss, and a longer one is a burst. Each that isn't missed also ends the dropout
+// below it.
 internal spec fn History.has_settled(
   self,
   from: Int,
@@ -132,7 +132,7 @@ spec fn History.longest_dropout(self, from: Int, to: Int, record: Int) -> Int {
   if @dropout_ended_by(to - 1) > 0 { max(longest, @dropout_ended_by(to - 1)) } else { longest }
 }
 
-// The next number to leave the window is lost, or ends the gap that's open. Unless it's missed, it
+// The next number to be settled is lost, or ends the gap that's open. Unless it's missed, it
 // ends the open dropout too.
 internal proof fn settles_next(
   history: History,

@@ -99,7 +99,21 @@ pub fn Meter.record(edit self, sequence: Int, sent: Duration, arrived: Duration)
 // lost, and every single loss, burst and dropout that has ended is counted. Call it when you've
 // waited long enough: a message for one of those holes, or from below the run's range, is then too
 // late. It doesn't start a new report.
-pub fn Meter.settle(edit self) -> Int { @sender.settle(edit @recent) }
+pub fn Meter.settle(edit self) -> Int {
+  claim result == (old self).totals().pending and @recent.lost == old @recent.lost + result
+  claim @totals().pending == 0 and @totals().open_losses == 0
+  claim @sender.has_settled_early(@recent, old @sender, old @recent)
+
+  // The only open misses are those that reach the highest number.
+  claim if @sender.current is some(run) {
+    run.history().has_misses(@totals().open_misses, run.highest + 1)
+  }
+
+  // Settling is neither an arrival nor a report.
+  claim @recent.only_lost_since(old @recent) and @reported == old @reported
+
+  @sender.settle(edit @recent)
+}
 
 // Returns the counts since the meter was made, without affecting the next report.
 pub fn Meter.totals(self) -> Counts {

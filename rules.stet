@@ -23,6 +23,7 @@ internal spec fn Arrival.starts_range(
       and after.current is some(run)
       and run.lowest == @sequence
       and run.highest == @sequence
+      and run.first_unsettled() == run.oldest()
       and counts.expected == @counted.expected + 1
       and counts.received == @counted.received + 1
       and counts.lost == @counted.lost + @before.hole_count()
@@ -53,6 +54,7 @@ internal spec fn Arrival.ignores_skipped_numbers(
     after.current is some(run)
       and run.highest == number
       and run.range_size() == 2
+      and run.first_unsettled() == run.oldest()
       and @before.holds(run.lowest)
       and after.options.is_sent_as(number, @sequence)
       and counts.expected == @counted.expected + 2
@@ -99,7 +101,7 @@ internal spec fn Arrival.follows_range(
   }
 }
 
-// A late arrival inside the window always fills its hole, and counts as reordered.
+// A late arrival always fills its hole if that's still pending, and counts as reordered.
 internal spec fn Arrival.fills_its_hole(
   self,
   outcome: Outcome,
@@ -219,8 +221,8 @@ internal spec fn Arrival.holds_newest_jumps(self, after: Stream) -> Bool {
   }
 }
 
-// Losses and dropouts are settled by the numbers that leave the window, and by no others. At a
-// restart or a return, the rest of the old run leaves it.
+// Losses and dropouts are settled by the unsettled numbers that leave the window, and by no others.
+// At a restart or a return, the rest of the old run leaves it.
 internal spec fn Arrival.settles_losses(
   self,
   outcome: Outcome,
@@ -229,7 +231,8 @@ internal spec fn Arrival.settles_losses(
 ) -> Bool {
   if outcome is not :restarted(_) and not @is_return() and @before.current is some(earlier) {
     after.current is some(run)
-      and run.history().has_settled(earlier.oldest(), run.oldest(), counts, @counted)
+      and run.history()
+        .has_settled(earlier.first_unsettled(), run.first_unsettled(), counts, @counted)
   } else {
     @before.has_settled_run(counts, @counted)
   }

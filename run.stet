@@ -59,7 +59,7 @@ internal fn Run.record(edit self, number: Int, transit: Duration, edit counts: C
   claim @is_valid() and @is_in_step(counts, old self, old counts)
   claim counts.has_same_arrivals(old counts)
   claim @has_recorded(number, result, counts, old self, old counts)
-  claim @history().has_settled((old self).oldest(), @oldest(), counts, old counts)
+  claim @history().has_settled((old self).first_unsettled(), @first_unsettled(), counts, old counts)
   claim @deadline == old @deadline and @baseline.span == old @baseline.span
   claim if result is :in_order(_) | :reordered(_) {
     @baseline.transits == old @baseline.transits + [transit]
@@ -102,8 +102,25 @@ internal fn Run.record(edit self, number: Int, transit: Duration, edit counts: C
 // Counts each unsettled number as if it had left the window, and returns how many were holes. The
 // highest comes last, and ends the last burst. If it was overdue, its dropout stays open.
 internal fn Run.settle(edit self, edit counts: Counts) -> Int {
+  proved require @is_valid()
+  claim @is_valid() and @is_in_step(counts, old self, old counts)
+  claim @has_settled_early(counts, old self, old counts) and counts.only_lost_since(old counts)
+  claim result == (old self).window.hole_count() and counts.lost == old counts.lost + result
+
   lost = counts.lost
-  while @window.unsettled > 0 { @count(@window.settle_next(), edit counts) }
+  spec history = @history()
+  spec first = @first_unsettled()
+  while @window.unsettled > 0 {
+    invariant @is_valid() and first <= @first_unsettled()
+    invariant history.has_settled(first, @first_unsettled(), counts, old counts)
+    invariant @is_in_step(counts, old self, old counts) and counts.only_lost_since(old counts)
+    invariant counts.lost + counts.pending == old counts.lost + old counts.pending
+
+    spec (next, open, misses, counted) = (@first_unsettled(), @open_losses, @open_dropout, counts)
+    @count(@window.settle_next(), edit counts)
+    proof settles_next(history, first, next, open, misses, counts, counted, old counts)
+  }
+
   counts.lost - lost
 }
 
@@ -114,10 +131,14 @@ internal fn Run.finish(take self, edit counts: Counts) {
   claim counts.pending == old counts.pending - (old self).window.hole_count()
   claim counts.open_losses == old counts.open_losses - old @open_losses
   claim counts.open_misses == old counts.open_misses - (old self).open_misses()
-  claim (old self).history().has_settled((old self).oldest(), old @highest + 2, counts, old counts)
+  spec history = (old self).history()
+  spec first = (old self).first_unsettled()
+  claim history.has_settled(first, old @highest + 2, counts, old counts)
 
   _ = @settle(edit counts)
+  spec (misses, counted) = (@open_dropout, counts)
   @count(:on_time, edit counts)
+  proof settles_next(history, first, @highest + 1, 0, misses, counts, counted, old counts)
 }
 
 fn Run.judge(self, delay: Duration) -> Status {
@@ -132,7 +153,8 @@ inline fn Run.advance_to(edit self, number: Int, delay: Duration, edit counts: C
   claim counts.overdue == old counts.overdue + Int(@judge(delay) == :overdue)
   claim counts.max_delay == max(old counts.max_delay, delay)
   claim identical(@history(), (old self).history().with_number(number, @judge(delay) == :overdue))
-  claim @history().has_settled((old self).oldest(), @oldest(), counts, old counts)
+  claim @history().has_settled((old self).first_unsettled(), @first_unsettled(), counts, old counts)
+  claim @first_unsettled() == max((old self).first_unsettled(), @oldest())
   claim every other: Int {
     @is_pending(other)
       == (@is_in_window(other) and (old @highest < other < number or (old self).is_pending(other)))
@@ -144,10 +166,24 @@ inline fn Run.advance_to(edit self, number: Int, delay: Duration, edit counts: C
   spec opened = counts
   spec history = @history().with_number(number, status == :overdue)
   spec oldest = @oldest()
+  spec first = @first_unsettled()
+
+  // The settled numbers leave the window first, and aren't counted again.
   passed = min(skipped, @window.size - @window.unsettled)
-  for _ in 0..passed { @window.slide_past_settled(:hole) }
+  for done in 0..passed {
+    invariant @window.size == old @window.size and @window.unsettled == old @window.unsettled + done
+    invariant @window.hole_count() == (old self).window.hole_count() + done
+    invariant @window.overdue_count() == (old self).window.overdue_count()
+    invariant every behind in 0..@window.size {
+      @window.status(behind) == history.status(old @highest + done - behind)
+    }
+
+    @window.slide_past_settled(:hole)
+  }
+
   for done in passed..min(skipped, @window.size) {
     invariant counts.only_lost_since(opened) and @window.size == old @window.size
+    invariant @window.unsettled == old @window.unsettled + passed
     invariant counts.pending - @window.hole_count()
       == opened.pending - (old self).window.hole_count() - done
     invariant counts.open_losses - @open_losses == opened.open_losses - old @open_losses
@@ -156,13 +192,13 @@ inline fn Run.advance_to(edit self, number: Int, delay: Duration, edit counts: C
       @window.status(behind) == history.status(old @highest + done - behind)
     }
 
-    invariant history.has_settled(oldest, oldest + done, counts, old counts)
-    invariant history.has_gap(@open_losses, oldest + done)
-    invariant history.has_misses(@open_dropout, oldest + done)
+    invariant history.has_settled(first, first + done - passed, counts, old counts)
+    invariant history.has_gap(@open_losses, first + done - passed)
+    invariant history.has_misses(@open_dropout, first + done - passed)
 
     spec (open, misses, counted) = (@open_losses, @open_dropout, counts)
     @count(@window.slide(:hole), edit counts)
-    proof settles_next(history, oldest, oldest + done, open, misses, counts, counted, old counts)
+    proof settles_next(history, first, oldest + done, open, misses, counts, counted, old counts)
   }
 
   // By now the window is all holes, so sliding in more would leave it as it is.
@@ -171,7 +207,7 @@ inline fn Run.advance_to(edit self, number: Int, delay: Duration, edit counts: C
     @lose(skipped - @window.size, edit counts)
     proof settles_stretch(
       history,
-      oldest,
+      first,
       oldest + @window.size,
       skipped - @window.size,
       counts,
@@ -180,14 +216,14 @@ inline fn Run.advance_to(edit self, number: Int, delay: Duration, edit counts: C
     )
   }
 
-  spec (open, misses, counted) = (@open_losses, @open_dropout, counts)
   if @window.has_settled_numbers() {
     @window.slide_past_settled(status)
   } else {
+    spec (open, misses, counted) = (@open_losses, @open_dropout, counts)
     @count(@window.slide(status), edit counts)
+    proof settles_next(history, first, oldest + skipped, open, misses, counts, counted, old counts)
   }
 
-  proof settles_next(history, oldest, oldest + skipped, open, misses, counts, counted, old counts)
   @highest = number
   counts.receive(delay, status == :overdue)
   @received = proof_only(@received.with_key(number))
@@ -219,7 +255,8 @@ fn Run.lose(edit self, count: Size, edit counts: Counts) {
 
 // The first message to arrive may have overtaken others, so the range can grow at its low end too.
 fn Run.extend_down_to(edit self, number: Int, edit counts: Counts) {
-  proved require @is_valid() and @is_in_window(number) and number < @lowest
+  proved require @is_valid() and @is_unsettled(number) and number < @lowest
+  claim @window.unsettled == old @window.unsettled
   claim @highest == old @highest and @lowest == number and @is_in_step(counts, old self, old counts)
   claim identical(@received, old @received) and @open_losses == old @open_losses
   claim identical(@overdue, old @overdue) and @open_dropout == old @open_dropout
@@ -236,6 +273,7 @@ fn Run.extend_down_to(edit self, number: Int, edit counts: Counts) {
   for missing in number..@lowest {
     invariant @window.hole_count() == (old self).window.hole_count() + missing - number
     invariant @window.overdue_count() == (old self).window.overdue_count()
+    invariant @window.unsettled == old @window.unsettled
     invariant every behind in 0..@window.size {
       @window.status(behind)
         == if number <= @highest - behind < missing { :hole } else { (old @window).status(behind) }
@@ -256,8 +294,12 @@ internal spec fn Run.is_in_window(self, number: Int) -> Bool {
   @highest - @window.size < number <= @highest
 }
 
+internal spec fn Run.is_unsettled(self, number: Int) -> Bool {
+  @first_unsettled() <= number <= @highest
+}
+
 internal spec fn Run.is_pending(self, number: Int) -> Bool {
-  @is_in_window(number) and @window.is_hole(@highest - number)
+  @is_unsettled(number) and @window.is_hole(@highest - number)
 }
 
 internal spec fn Run.range_size(self) -> Int { @highest - @lowest + 1 }
@@ -271,12 +313,15 @@ internal spec fn Run.history(self) -> History {
 // Returns the lowest number in the window, which is the next to leave it.
 internal spec fn Run.oldest(self) -> Int { @highest - @window.size + 1 }
 
-// The window has the true status of each of its numbers. The open losses are the gap just behind
-// it, and the open dropout is the missed numbers there.
+// Returns the next number to be settled. That's the oldest, unless settle has been called.
+internal spec fn Run.first_unsettled(self) -> Int { @highest - @window.unsettled + 1 }
+
+// The window has the true status of each of its numbers. The open losses are the gap just below the
+// unsettled ones, and the open dropout is the missed numbers there.
 internal spec fn Run.is_valid(self) -> Bool {
   @history().is_valid()
-    and @history().has_gap(@open_losses, @oldest())
-    and @history().has_misses(@open_dropout, @oldest())
+    and @history().has_gap(@open_losses, @first_unsettled())
+    and @history().has_misses(@open_dropout, @first_unsettled())
     and every behind in 0..@window.size {
       @window.status(behind) == @history().status(@highest - behind)
     }
@@ -285,9 +330,10 @@ internal spec fn Run.is_valid(self) -> Bool {
 spec fn Run.is_outcome(self, number: Int, outcome: Outcome) -> Bool {
   match outcome {
     :in_order(n) => n == number and n > @highest and not @received.has(n)
-    :reordered(n) => n == number and @is_in_window(n) and not @received.has(n)
+    :reordered(n) => n == number and @is_unsettled(n) and not @received.has(n)
     :duplicate(n) => n == number and @is_in_window(n) and @received.has(n)
-    :too_late(n) => n == number and n <= @highest - @window.size
+    :too_late(n) =>
+      n == number and (n < @oldest() or (n < @first_unsettled() and not @received.has(n)))
     :held | :restarted(_) => false
   }
 }
@@ -308,6 +354,7 @@ internal spec fn Run.has_recorded(
       if is_received { before.received.with_key(number) } else { before.received },
     )
     and @highest == max(before.highest, number)
+    and @first_unsettled() == max(before.first_unsettled(), @oldest())
     and @lowest == (if is_received { min(before.lowest, number) } else { before.lowest })
     and counts.expected == counted.expected + @range_size() - before.range_size()
     and counts.received == counted.received + Int(is_received)
@@ -316,8 +363,21 @@ internal spec fn Run.has_recorded(
     and every other: Int {
       was_missing = before.is_pending(other) or not before.is_in_range(other)
       @is_pending(other)
-        == (was_missing and other != number and @is_in_range(other) and @is_in_window(other))
+        == (was_missing and other != number and @is_in_range(other) and @is_unsettled(other))
     }
+}
+
+// Whether this run and its counts are what a call of settle should make of the earlier ones. Each
+// unsettled number is counted as if it had left the window, and what the run received is kept.
+internal spec fn Run.has_settled_early(self, counts: Counts, before: Run, counted: Counts) -> Bool {
+  @first_unsettled() == @highest + 1
+    and before.history().has_settled(before.first_unsettled(), @highest + 1, counts, counted)
+    and identical(self, Run {
+      ..before,
+      window: @window,
+      open_losses: 0,
+      open_dropout: @open_dropout,
+    })
 }
 
 // Whether number, the latest that the run received, is overdue just if its delay exceeds the

@@ -69,6 +69,11 @@ internal fn Stream.record(
 }
 
 internal fn Stream.settle(edit self, edit counts: Counts) -> Int {
+  proved require @is_valid()
+  claim @is_valid() and @is_in_step(counts, old self, old counts)
+  claim @has_settled_early(counts, old self, old counts) and counts.only_lost_since(old counts)
+  claim result == (old self).hole_count() and counts.lost == old counts.lost + result
+
   edit current = @current else return 0
   current.settle(edit counts)
 }
@@ -224,14 +229,29 @@ internal spec fn Stream.transits(self) -> [Duration] {
 
 internal spec fn Stream.held_count(self) -> Int { @jumps.size }
 
-// Whether counts has the losses and dropouts of counted, and those of every number that's still in
-// the window. The number above the highest stands for the run's end, which ends its last dropout.
+// Whether counts has the losses and dropouts of counted, and those of every number that's still
+// unsettled. The number above the highest stands for the run's end, which ends its last dropout.
 internal spec fn Stream.has_settled_run(self, counts: Counts, counted: Counts) -> Bool {
   if @current is some(run) {
-    run.history().has_settled(run.oldest(), run.highest + 2, counts, counted)
+    run.history().has_settled(run.first_unsettled(), run.highest + 2, counts, counted)
   } else {
     counts.has_lost(0, counted) and counts.has_closed_dropout(0, counted)
   }
+}
+
+// Whether the current run has been settled, if there is one, and the rest is as it was.
+internal spec fn Stream.has_settled_early(
+  self,
+  counts: Counts,
+  before: Stream,
+  counted: Counts,
+) -> Bool {
+  identical(self, Stream { ..before, current: @current })
+    and if before.current is some(earlier) {
+      @current is some(run) and run.has_settled_early(counts, earlier, counted)
+    } else {
+      @current is none and counts == counted
+    }
 }
 
 // Whether the counts have changed by just as much as the stream has.
@@ -257,6 +277,7 @@ spec fn Stream.has_begun_run(
   @current is some(run)
     and run.lowest == lowest
     and run.highest == highest
+    and run.first_unsettled() == run.oldest()
     and run.has_judged(highest, counts, SpecSet<Int>(), counted)
     and @jumps.size == 0
     and @is_in_step(counts, before, counted)
