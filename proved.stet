@@ -1,4 +1,4 @@
-// Laws about one arrival, or several in a row. Each names a harm, and says nothing of how the
+// Laws about one call, or several in a row. Each names a harm, and says nothing of how the
 // stream avoids it. This file is only here for its proofs.
 
 import ./counts { Counts }
@@ -85,4 +85,57 @@ pub fn spike_is_overdue(edit stream: Stream, sequence: Int, transit: Duration) -
     and transits.size >= 2
     and transit - transits[transits.size - 2] > deadline
   proof_only(counts.received == 0 or not is_spike or counts.overdue == 1)
+}
+
+// A timer that fires twice counts nothing twice.
+pub fn settling_again_changes_nothing(edit stream: Stream, edit counts: Counts) -> ProofOnly<Bool> {
+  proved require stream.is_valid()
+  claim result
+
+  _ = stream.settle(edit counts)
+  spec (settled, counted) = (stream, counts)
+  holes = stream.settle(edit counts)
+  proof_only(holes == 0 and identical(stream, settled) and counts == counted)
+}
+
+// What settle gave up on isn't received after all, whatever arrives for the rest of the run. So no
+// number is both lost and received, and the range doesn't grow downward.
+pub fn settled_numbers_stay_as_they_were(
+  edit stream: Stream,
+  later: [Int],
+  transit: Duration,
+) -> ProofOnly<Bool> {
+  require later.all(sequence => 0 <= sequence < stream.options.modulus)
+  proved require stream.is_valid()
+  claim result
+
+  if stream.current is none { return proof_only(true) }
+  var counts = Counts {}
+  _ = stream.settle(edit counts)
+  for sequence in later {
+    invariant stream.is_valid() and counts.adds_up() and stream.options == old stream.options
+    invariant stream.mark == old stream.mark and has_same_past(stream, old stream)
+    invariant stream.current is some(run)
+      and old stream.current is some(earlier)
+      and run.first_unsettled() > earlier.highest
+
+    // A restart ends the run, and so does a return, which clears the mark.
+    mark = stream.mark
+    if stream.record(sequence, transit, edit counts) is :restarted(_) or stream.mark != mark {
+      return proof_only(true)
+    }
+  }
+
+  proof_only(has_same_past(stream, old stream))
+}
+
+// Whether the run has received just the same numbers as before, up to what was then its highest.
+spec fn has_same_past(stream: Stream, before: Stream) -> Bool {
+  stream.current is some(run)
+    and before.current is some(earlier)
+    and run.lowest == earlier.lowest
+    and every number: Int {
+      number > earlier.highest
+        or run.history().received.has(number) == earlier.history().received.has(number)
+    }
 }

@@ -106,6 +106,7 @@ internal fn Run.settle(edit self, edit counts: Counts) -> Int {
   claim @is_valid() and @is_in_step(counts, old self, old counts)
   claim @has_settled_early(counts, old self, old counts) and counts.only_lost_since(old counts)
   claim result == (old self).window.hole_count() and counts.lost == old counts.lost + result
+  claim if old @window.unsettled == 0 { identical(self, old self) and counts == old counts }
 
   lost = counts.lost
   spec history = @history()
@@ -115,6 +116,7 @@ internal fn Run.settle(edit self, edit counts: Counts) -> Int {
     invariant history.has_settled(first, @first_unsettled(), counts, old counts)
     invariant @is_in_step(counts, old self, old counts) and counts.only_lost_since(old counts)
     invariant counts.lost + counts.pending == old counts.lost + old counts.pending
+    invariant if old @window.unsettled == 0 { identical(self, old self) and counts == old counts }
 
     spec (next, open, misses, counted) = (@first_unsettled(), @open_losses, @open_dropout, counts)
     @count(@window.settle_next(), edit counts)

@@ -73,6 +73,9 @@ internal fn Stream.settle(edit self, edit counts: Counts) -> Int {
   claim @is_valid() and @is_in_step(counts, old self, old counts)
   claim @has_settled_early(counts, old self, old counts) and counts.only_lost_since(old counts)
   claim result == (old self).hole_count() and counts.lost == old counts.lost + result
+  claim if old @current is some(run) and run.window.unsettled == 0 {
+    identical(self, old self) and counts == old counts
+  }
 
   edit current = @current else return 0
   current.settle(edit counts)
