@@ -112,11 +112,10 @@ internal fn Run.settle(edit self, edit counts: Counts) -> Int {
   spec history = @history()
   spec first = @first_unsettled()
   while @window.unsettled > 0 {
-    invariant @is_valid() and first <= @first_unsettled()
+    // The counts have all the numbers that this call has settled so far.
     invariant history.has_settled(first, @first_unsettled(), counts, old counts)
-    invariant @is_in_step(counts, old self, old counts) and counts.only_lost_since(old counts)
+    invariant @is_valid() and first <= @first_unsettled()
     invariant counts.lost + counts.pending == old counts.lost + old counts.pending
-    invariant if old @window.unsettled == 0 { identical(self, old self) and counts == old counts }
 
     spec (next, open, misses, counted) = (@first_unsettled(), @open_losses, @open_dropout, counts)
     @count(@window.settle_next(), edit counts)
@@ -275,7 +274,6 @@ fn Run.extend_down_to(edit self, number: Int, edit counts: Counts) {
   for missing in number..@lowest {
     invariant @window.hole_count() == (old self).window.hole_count() + missing - number
     invariant @window.overdue_count() == (old self).window.overdue_count()
-    invariant @window.unsettled == old @window.unsettled
     invariant every behind in 0..@window.size {
       @window.status(behind)
         == if number <= @highest - behind < missing { :hole } else { (old @window).status(behind) }

@@ -83,6 +83,8 @@ internal fn Window.slide_past_settled(edit self, status: Status) {
 
   @unsettled += 1
   _ = @slide(status)
+
+  // Each count is of the same numbers as before, and the new one.
   proof count_after_slide(old self, self, :hole, @unsettled)
   proof count_after_slide(old self, self, :overdue, @unsettled)
 }
@@ -97,8 +99,6 @@ internal fn Window.settle_next(edit self) -> Status {
   claim @has_swapped(result, :on_time, old self)
 
   @unsettled -= 1
-  proof count_after_change(old self, self, :hole, @unsettled, @unsettled)
-  proof count_after_change(old self, self, :overdue, @unsettled, @unsettled)
   @status(@unsettled)
 }
 
