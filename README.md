@@ -37,6 +37,7 @@ demo/main.stet meters a whole made-up call.
 | `record(sequence, sent, arrived)` | Counts a message, and returns `:in_order`, `:reordered`, `:duplicate`, `:too_late` or `:restarted` with its extended number, or `:held` for a huge jump. It fails with `SequenceOutOfRange` unless `0 <= sequence < modulus`. |
 | `report()` | Returns the `total`, the `change` since the last report, and the current `jitter`. |
 | `totals()` | Returns the totals without starting a new report. |
+| `settle()` | Makes the pending holes lost without ending the stream, and returns how many there were. |
 | `finish()` | Ends the stream, settles the pending holes as lost, and returns the last report. If you use the meter afterward, only a copy was finished, and the compiler warns. |
 
 The two times are Durations since any fixed origins, such as a media timestamp and `Clock.monotonic() - started`. The clocks needn't agree, but unwrap a timestamp that wraps before you pass it.
@@ -54,7 +55,37 @@ The two times are Durations since any fixed origins, such as a media timestamp a
 | Delay | `received` = `on_time` + `overdue`, and `max_delay` |
 | Dropouts | `lost` + `overdue` = `dropout_misses` + `open_misses`, and `dropouts`, `max_dropout`, `mean_dropout()`, `miss_rate()` |
 
-In a `change`, `pending`, `held`, `open_losses` and `open_misses` can be negative, and each `max_` field is the largest since the last report, or zero. Only higher numbers move the window, so holes stay pending while the sender is silent.
+In a `change`, `pending`, `held`, `open_losses` and `open_misses` can be negative, and each `max_` field is the largest since the last report, or zero. Only higher numbers move the window, so holes stay pending while the sender is silent, unless you settle them.
+
+## Settling
+With the default window, a sensor that sends once a second shows its losses about a minute late, and a call that's on hold doesn't show its last ones until it resumes. `settle` shows them now:
+
+```stet
+import net/linkmeter { Meter }
+
+fn main() {
+  var meter = Meter.new()
+  _ = meter.record(0, 0s, 30ms)
+  _ = meter.record(3, 3s, 3_030ms)  // 1 and 2 are pending.
+
+  // Half a second later, they still haven't come.
+  holes = meter.settle()
+  total = meter.totals()
+  Console.print("settled {holes}, pending {total.pending}, lost {total.lost}, bursts {total.bursts}")
+}
+```
+```
+settled 2, pending 0, lost 2, bursts 1
+```
+
+Call it when the highest number hasn't risen for longer than the worst lateness that you expect, and before `report` if that report should show the losses. Don't call it on a fixed timer while messages are flowing. It settles even a hole that opened a moment ago, so a message that was only overtaken would count as lost.
+- Every pending hole becomes lost, just as if it had left the window. If its message comes after all, it's too late, and the number stays lost.
+- Every single loss and burst is counted, whole, and so is every dropout that has an on-time number after it. A dropout that reaches the highest number stays open, since it may go on.
+- That run's range no longer grows downward, even if the call returned zero, so a message from below it is too late. A later run starts free of this.
+- A copy of a received number in the window is still a duplicate, and a hole that opens later can still be filled by a reordered message.
+- It isn't an arrival, and doesn't start a new report or end the run. Extended numbers, held jumps, the mark, jitter and the baseline are kept. Before the first message it does nothing.
+
+Messages that were dropped above the highest number aren't holes yet, so settling can't show them.
 
 ## Options
 | Option | Default | Meaning |
@@ -97,12 +128,12 @@ The clocks may disagree and drift, so delay is measured from the quickest recent
 - Duplicates, strays and messages that are too late have no delay, and are in no block.
 - A restart or a return begins the blocks afresh. A held jump counts once it's confirmed, as its run's first message, with its first copy's times.
 
-A number is *missed* if it's lost or was received overdue, and `miss_rate()` is (`lost` + `overdue`) / (`lost` + `received`). A *dropout* is a whole stretch of one or more missed numbers in a run. It's counted when the on-time number after it leaves the window, or its run ends. Until then its numbers are in `open_misses`. Single losses and bursts count only lost numbers.
+A number is *missed* if it's lost or was received overdue, and `miss_rate()` is (`lost` + `overdue`) / (`lost` + `received`). A *dropout* is a whole stretch of one or more missed numbers in a run. It's counted when the on-time number after it leaves the window or is settled, or its run ends. Until then its numbers are in `open_misses`. Single losses and bursts count only lost numbers.
 
 These are the limits:
 - A run's first messages may be judged too kindly, since a quicker one may not have come yet. The very first is always on time.
 - A lasting rise in transit is forgiven within two blocks.
-- A number that's too late stays lost, even if it met the deadline. So make `window` cover your playout buffer.
+- A number that's too late stays lost, even if it met the deadline. So make `window` cover your playout buffer, and wait at least that long before you settle.
 
 ## Restarts and returns
 A meter holds up to four different huge jumps, and `held` counts them. The first of these that fits decides an arrival:
@@ -124,15 +155,15 @@ Numbers alone can't always tell what happened, so distrust the losses around a `
 - A restart goes unconfirmed if each jump becomes a stray before the number after it arrives, as when a link reverses every three messages. Then `strays` keeps rising and `received` doesn't.
 
 ## Speed
-A message takes constant time, plus a step for each number that it skips, up to the size of the window. A restart, a return or `finish` takes a step for each bit of the window. With the defaults, bench/main.stet measured about 23 ns for a message in order, and about 230 ns after the widest gap.
+A message takes constant time, plus a step for each number that it skips, up to the size of the window. A restart, a return, `settle` or `finish` takes at most a step for each number in the window, and none for those that are settled already. With the defaults, bench/main.stet measured about 23 ns for a message in order, and about 230 ns after the widest gap.
 
 ## What's proved
-These hold of `Meter.new`, `record`, `totals`, `report` and `finish`, for any options and any arrivals. A run lasts until a restart, a return or `finish`, and a number is missing if its run hasn't received it. A stray or a message that's too late isn't received.
-- The five sums above hold in every total and every change. `expected` grows by just as much as the observed range, and the total `pending` is how many numbers in the window are missing.
-- A late arrival inside the window fills its hole and counts as reordered. No number is received twice in a run. Each message is counted as what `record` says that it was.
+These hold of `Meter.new`, `record`, `settle`, `totals`, `report` and `finish`, for any options and any arrivals. A run lasts until a restart, a return or `finish`, and a number is missing if its run hasn't received it. A stray or a message that's too late isn't received. A number is settled when it leaves the window, or when `settle` is called and it's no higher than its run's highest.
+- The five sums above hold in every total and every change. `expected` grows by just as much as the observed range, and the total `pending` is how many unsettled numbers in the window are missing.
+- A late arrival inside the window fills its hole and counts as reordered, unless its number is settled. Then it's a duplicate if that number was received, and otherwise too late. No number is received twice in a run. Each message is counted as what `record` says that it was.
 - A reordered message's displacement is how far it's behind the highest number, which is at least 1 and less than `window`. No other message has any.
-- A number becomes lost exactly when it's still missing as it leaves the window, or as its run ends. The total `lost` never falls.
-- A loss whose neighbors were both received is a single loss, and a longer gap is one burst of its full length. Either is counted when the number after it leaves the window or the run ends, and is in `open_losses` until then.
+- A number becomes lost exactly when it's still missing as it's settled, or as its run ends. The total `lost` never falls.
+- A loss whose neighbors were both received is a single loss, and a longer gap is one burst of its full length. Either is counted when the number after it is settled or the run ends, and is in `open_losses` until then.
 - Jumps are held, repeated and made strays by the four rules above. If the number after a newly held jump arrives with at most three other huge jumps between them, and nothing else, a restart is found.
 - A restart happens exactly when the number after a held jump arrives. That call counts none of the numbers that the jump skips, and only the old run's pending holes become lost. This doesn't show that the sender really restarted, and the new run knows nothing of what the old one received.
 - The mark and returns follow the rules above. A return adds just itself to `expected` and `received`, and only the ended run's pending holes become lost.
@@ -140,7 +171,9 @@ These hold of `Meter.new`, `record`, `totals`, `report` and `finish`, for any op
 - Jitter follows the integer formula in RFC 3550's appendix A.8, in microseconds, and only a received message moves it. At a restart it carries over, and the confirming message is compared with the jump's first copy. A return leaves it as it was, and the next received message is compared with the return. It never moves away from the latest change in transit time, or past it.
 - A received message's delay follows the rules above, and it's counted as overdue exactly when that's more than the deadline. Nothing later changes which it was. No other message has a delay, or a place in a block.
 - Nothing is overdue unless a message in its run was quicker by more than the deadline. A received message always is if the one before it in its run was that much quicker.
-- Each whole stretch of missed numbers is one dropout of its full length, counted when the number after it leaves the window or the run ends. After `finish`, no miss is open.
+- Each whole stretch of missed numbers is one dropout of its full length, counted when the number after it is settled or the run ends. After `finish`, no miss is open.
+- `settle` returns how many holes were pending, and makes just those lost. Then nothing is pending, no loss is open, and the only open misses are those that reach the highest number. It changes no count but `pending` and those of losses and dropouts, starts no report, and keeps the run's numbers, held jumps, the mark, jitter and the baseline. A second call changes nothing.
+- For the rest of a run, no settled number is received, and after `settle` the range doesn't grow downward. A new run has nothing in its window settled, and only `settle` settles a number that's still there.
 - A report's change is its total less the last report's total, except that each `max_` field is the largest since that report. In a total it's the largest of all.
 - `Meter.new` accepts just the options where `1 <= window <= max_behind`, `max_ahead >= 1`, `max_behind + max_ahead < modulus <= 2^32`, `baseline_span >= 1`, and any deadline is at least zero.
 - `record` fails only for a number that's out of range, and then changes nothing.
@@ -150,12 +183,13 @@ Each rule is proved from any state that a meter can be in. rules.stet, history.s
 ## What's only tested
 - Whole streams, in which every field of every report is compared with a model that remembers every message.
 - That the meter finds just the losses and copies that a made-up link made, when its delays fit in the window, and just the losses when it replays stretches of old messages.
+- That if no message arrives behind its run's highest number, the totals after `finish` are the same however often the meter was settled.
 - That it goes on measuring after a restart, on a link that swaps pairs or follows each message with copies.
 - That it finds just the dropouts that a listener would hear on a made-up link, and that clocks which drift slowly make nothing overdue.
 - That two meters which differ only in `deadline` and `baseline_span` give the same outcomes, and the same counts apart from those of delay and dropouts. The other rules are proved for any deadline and span, but no proof compares two meters.
 - `loss_rate()`, `miss_rate()`, the three means, the default options, and which reason is given for options that are refused.
 - That jitter stays within a microsecond of the RFC's formula in real numbers.
-- That a meter's memory stays at a bit for each number in its window, or two with a deadline, through gaps, strays, restarts and returns and whatever `baseline_span` is, with at most as much again in spare room. The proofs only show that no bit is set beyond the window, and that at most four jumps are held.
+- That a meter's memory stays at a bit for each number in its window, or two with a deadline, through gaps, strays, restarts, returns and settling, and whatever `baseline_span` is, with at most as much again in spare room. The proofs only show that no bit is set beyond the window, and that at most four jumps are held.
 
 ## What's checked at run time
 The proofs are about calls that return, and don't rule out a panic. Overflow would panic. The counts have 64 bits, which takes two billion of the largest jumps that any options allow. A difference between times doesn't overflow, but stops at about 36,000 years, as any Duration does.

@@ -148,3 +148,10 @@ test "the deadline changes nothing that settling counts but dropouts" (seed: Int
     expect without_delays(timed.report().change) == without_delays(plain.report().change)
   }
 }
+
+test "the example of settling in README.md gives what it says" {
+  var meter = Meter.new()
+  _ = meter.record(0, 0s, 30ms)
+  _ = meter.record(3, 3s, 3_030ms)
+  expect meter.settle() == 2 and meter.totals() is Counts { pending: 0, lost: 2, bursts: 1, .. }
+}
