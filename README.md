@@ -158,31 +158,55 @@ Numbers alone can't always tell what happened, so distrust the losses around a `
 A message takes constant time, plus a step for each number that it skips, up to the size of the window. A restart, a return, `settle` or `finish` takes at most a step for each number in the window, and none for those that are settled already. With the defaults, bench/main.stet measured about 23 ns for a message in order, and about 230 ns after the widest gap.
 
 ## What's proved
-These hold of `Meter.new`, `record`, `settle`, `totals`, `report` and `finish`, for any options and any arrivals. A run lasts until a restart, a return or `finish`, and a number is missing if its run hasn't received it. A stray or a message that's too late isn't received. A number is settled when it leaves the window, or when `settle` is called and it's no higher than its run's highest.
-- The five sums above hold in every total and every change. `expected` grows by just as much as the observed range, and the total `pending` is how many unsettled numbers in the window are missing.
-- A late arrival inside the window fills its hole and counts as reordered, unless its number is settled. Then it's a duplicate if that number was received, and otherwise too late. No number is received twice in a run. Each message is counted as what `record` says that it was.
-- A reordered message's displacement is how far it's behind the highest number, which is at least 1 and less than `window`. No other message has any.
-- A number becomes lost exactly when it's still missing as it's settled, or as its run ends. The total `lost` never falls.
-- A loss whose neighbors were both received is a single loss, and a longer gap is one burst of its full length. Either is counted when the number after it is settled or the run ends, and is in `open_losses` until then.
-- Jumps are held, repeated and made strays by the four rules above. If the number after a newly held jump arrives with at most three other huge jumps between them, and nothing else, a restart is found.
-- A restart happens exactly when the number after a held jump arrives. That call counts none of the numbers that the jump skips, and only the old run's pending holes become lost. This doesn't show that the sender really restarted, and the new run knows nothing of what the old one received.
-- The mark and returns follow the rules above. A return adds just itself to `expected` and `received`, and only the ended run's pending holes become lost.
-- If the arrival just after a restart is the number after the ended run's highest, that call loses nothing, and if it's in order it leaves no hole. Longer stretches of stale messages are only tested.
-- Jitter follows the integer formula in RFC 3550's appendix A.8, in microseconds, and only a received message moves it. At a restart it carries over, and the confirming message is compared with the jump's first copy. A return leaves it as it was, and the next received message is compared with the return. It never moves away from the latest change in transit time, or past it.
-- A received message's delay follows the rules above, and it's counted as overdue exactly when that's more than the deadline. Nothing later changes which it was. No other message has a delay, or a place in a block.
-- Nothing is overdue unless a message in its run was quicker by more than the deadline. A received message always is if the one before it in its run was that much quicker.
-- Each whole stretch of missed numbers is one dropout of its full length, counted when the number after it is settled or the run ends. After `finish`, no miss is open.
-- `settle` returns how many holes were pending, and makes just those lost. Then nothing is pending, no loss is open, and the only open misses are those that reach the highest number. It changes no count but `pending` and those of losses and dropouts, starts no report, and keeps the run's numbers, held jumps, the mark, jitter and the baseline. A second call changes nothing.
-- For the rest of a run, no settled number is received, and after `settle` the range doesn't grow downward. A new run has nothing in its window settled, and only `settle` settles a number that's still there.
-- A report's change is its total less the last report's total, except that each `max_` field is the largest since that report. In a total it's the largest of all.
+These hold for any options, any arrivals and any order of calls. They use three words:
+- A *run* lasts from the first message, a restart or a return until the next restart, return or `finish`.
+- A number is *missing* if it's between the lowest and highest that its run received, and wasn't received itself.
+- A number is *settled* once it leaves the window. `settle` and the end of a run settle every number up to the highest.
+
+The proofs show that the meter follows its rules, and not that it guesses rightly what the sender did. A number can be lost even though its message came too late, as a stray or in another run. A restart may be only stale messages, and may hide a real outage. See [Restarts and returns](#restarts-and-returns).
+
+**Counts and reports**
+- The five sums under [What a report has](#what-a-report-has) hold in every total and every change.
+- `expected` grows by just as much as the observed range. The total `pending` is how many missing numbers aren't yet settled.
+- Each message is counted as what `record` says that it was.
+- A report's change is its total less the last report's total. But a `max_` field is the largest since that report in a change, and the largest of all in a total.
+
+**Late messages and losses**
+- A message for a pending hole fills it and counts as reordered. Its displacement is how far it's behind the highest number, and no other message has one.
+- No number is received twice in a run, or after it's settled. A copy of a received number in the window is a duplicate. Any other message for a settled number is too late, unless it's a huge jump or confirms one.
+- A number becomes lost exactly when it's settled while missing. The total `lost` never falls.
+- A loss whose neighbors were both received is a single loss, and a longer gap is one burst of its full length. Either is in `open_losses` until the number after it is settled.
+
+**Restarts and returns**
+- Held jumps, strays, the mark and returns follow the rules in [Restarts and returns](#restarts-and-returns).
+- A restart happens exactly when the number after a held jump arrives. It's still found if up to three other huge jumps, and nothing else, come between the two.
+- Neither a restart nor a return counts the numbers that it skips. Only the ended run's pending holes become lost.
+- If the old numbers carry on just where they stopped, as the very next arrival after a restart, that arrival loses nothing. If it's in order, it leaves no hole either. With more stale messages in between, there can be false losses.
+
+**Jitter**
+- Jitter follows the integer formula in RFC 3550's appendix A.8, in microseconds. Only a received message moves it: toward the latest change in transit time, and never past it.
+- The estimate carries over a restart or a return, and no message is compared with one from another run. A confirmed jump has its first copy's times.
+
+**Overdue messages and dropouts**
+- A received message's delay follows [the rules above](#overdue-messages-and-dropouts), and it's overdue exactly when that's more than the deadline. Nothing later changes that. Other messages have no delay, and affect no other's.
+- A message is overdue only if another in its run was quicker by more than the deadline. It always is if the one that its run received just before it was that much quicker.
+- Each whole stretch of missed numbers in a run is one dropout of its full length. It's counted when the number after it is settled, or the run ends. After `finish`, no miss is open.
+
+**Settling**
+- `settle` makes just the pending holes lost, and returns how many there were. Then nothing is pending, no loss is open, and only a dropout that reaches the highest number is still open. A second call changes nothing.
+- It changes no count but `pending` and those of losses and dropouts, and starts no report. It keeps the extended numbers, held jumps, the mark, jitter and the baseline.
+- That run's range no longer grows downward. A later run starts free of this.
+
+**What's refused**
 - `Meter.new` accepts just the options where `1 <= window <= max_behind`, `max_ahead >= 1`, `max_behind + max_ahead < modulus <= 2^32`, `baseline_span >= 1`, and any deadline is at least zero.
 - `record` fails only for a number that's out of range, and then changes nothing.
 
-Each rule is proved from any state that a meter can be in. rules.stet, history.stet and baseline.stet have the exact words for one call, and proved.stet has laws that follow from them.
+rules.stet, history.stet and baseline.stet have the exact words for one call, and proved.stet has laws that follow from them.
 
 ## What's only tested
 - Whole streams, in which every field of every report is compared with a model that remembers every message.
-- That the meter finds just the losses and copies that a made-up link made, when its delays fit in the window, and just the losses when it replays stretches of old messages.
+- That the meter finds just the losses and copies that a made-up link made, when its delays fit in the window.
+- That a replay of old messages adds no losses, if it's one unbroken stretch that stops short of the window, and the live numbers then carry on where they stopped.
 - That if no message arrives behind its run's highest number, the totals after `finish` are the same however often the meter was settled.
 - That it goes on measuring after a restart, on a link that swaps pairs or follows each message with copies.
 - That it finds just the dropouts that a listener would hear on a made-up link, and that clocks which drift slowly make nothing overdue.
