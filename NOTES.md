@@ -10,12 +10,13 @@
 4. A restart is counted exactly when the number after a held jump arrives. Neither a restart nor a return counts the numbers that it skips as lost.
 5. The changes in all the reports add up to the totals, so nothing is reported twice or missed.
 6. Every lost number is a single loss, in one burst, or in the stretch of losses that hasn't ended yet.
-7. The meter's memory doesn't grow with the traffic or with `baseline_span`.
+7. The meter's memory doesn't grow with the traffic, `baseline_span` or `baseline_age`.
 8. Every received message is exactly one of on time or overdue, and nothing that arrives later changes which.
 9. Every missed number, which is one that's lost or was received overdue, is in exactly one counted dropout or is still open, in every total and every change.
-10. `deadline` and `baseline_span` change no outcome, and no count but those of delay and dropouts.
+10. `deadline`, `baseline_span` and `baseline_age` change no outcome, and no count but those of delay and dropouts.
 11. Just after `settle`, nothing is pending and no loss is open, and a second call changes nothing.
 12. If no message arrives behind its run's highest number, the totals after `finish` are the same however often the meter was settled.
+13. With the default `baseline_age`, clocks within 100 parts per million never give an in-order, steady link a delay above 18 ms, however slowly it sends or long it pauses.
 
 ## Other rules
 - A jump is huge if it's more than `max_ahead` ahead or `max_behind` behind, by default 3,000 and 100. So an outage of 3,000 messages or more reads as a restart and not as loss.

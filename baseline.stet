@@ -1,91 +1,121 @@
 // Measures each message's delay from the quickest recent one in its run. The two clocks may
 // disagree and drift, so a transit time means nothing by itself.
 
-// The messages are taken in blocks of span, so two minimums are all that has to be kept.
+// When a message was sent, and its arrival time less that.
+internal data Timing { sent: Duration, transit: Duration }
+
+// The messages are taken in blocks, so two minimums are all that has to be kept. A block has at
+// most span messages, and none that was sent more than age after its first.
 internal type Baseline {
   internal readonly span: Int,
-  // How many messages the current block has, and their least transit time.
+  internal readonly age: Duration,
+  // When the current block's first message was sent, how many it has, and their least transit time.
+  block_sent: Duration,
   block_size: Int,
   block_least: Duration,
   // The least transit time in that block and the one before it.
   least: Duration,
-  // Every transit time in the run. The meter doesn't store this. It's only for proofs.
-  internal readonly transits: ProofOnly<List<Duration>>,
+  // Every message in the run. The meter doesn't store this. It's only for proofs.
+  internal readonly timings: ProofOnly<List<Timing>>,
 }
-  claim 1 <= @block_size <= min(@span, @transits.size)
-  claim @transits.size - @block_size == block_start(@transits.size - 1, @span)
-  claim @block_least == least_from(@transits, @transits.size - @block_size)
-  claim @least == least_from(@transits, @transits.size - @block_size - @span)
+  claim @age > 0s and 1 <= @block_size <= min(@span, @timings.size)
+  claim @timings.size - @block_size == blocks(@timings, @span, @age).current
+  claim @block_sent == @timings[@timings.size - @block_size].sent
+  claim @block_least == least_from(@timings, @timings.size - @block_size)
+  claim @least == least_from(@timings, blocks(@timings, @span, @age).previous)
 
 // Begins with a run's first message, which is its own baseline.
-internal fn Baseline.new(span: Int, transit: Duration) -> Baseline {
-  require span >= 1
-  claim result.span == span and result.transits == [transit]
+internal fn Baseline.new(span: Int, age: Duration, timing: Timing) -> Baseline {
+  require span >= 1, age > 0s
+  claim result.span == span and result.age == age and result.timings == [timing]
 
   Baseline {
     span,
+    age,
+    block_sent: timing.sent,
     block_size: 1,
-    block_least: transit,
-    least: transit,
-    transits: proof_only([transit]),
+    block_least: timing.transit,
+    least: timing.transit,
+    timings: proof_only([timing]),
   }
 }
 
 // Takes in the run's next received message, and returns its delay.
-internal fn Baseline.add(edit self, transit: Duration) -> Duration {
-  claim @span == old @span and @transits == old @transits + [transit]
-  claim result == last_delay(@transits, @span)
+internal fn Baseline.add(edit self, timing: Timing) -> Duration {
+  claim @span == old @span and @age == old @age and @timings == old @timings + [timing]
+  claim result == last_delay(@timings, @span, @age)
 
-  proof next_block_start(@transits.size - 1, @span)
-  if @block_size == @span {
-    @least = @block_least
-    @block_least = transit
+  // These are Ints, since a Duration would stop at its longest.
+  elapsed = timing.sent.micros() - @block_sent.micros()
+  age = @age.micros()
+  if elapsed > age or @block_size == @span {
+    @least = if elapsed > 2 * age { timing.transit } else { @block_least }
+    @block_sent = timing.sent
+    @block_least = timing.transit
     @block_size = 0
   }
 
   @block_size += 1
-  @block_least = min(@block_least, transit)
-  @least = min(@least, transit)
-  @transits = proof_only(@transits + [transit])
-  transit - @least
+  @block_least = min(@block_least, timing.transit)
+  @least = min(@least, timing.transit)
+  @timings = proof_only(@timings + [timing])
+  timing.transit - @least
 }
 
-// Returns the delay of a run's latest message, given all its transit times. The baseline is the
-// least of those from the start of the block before its own.
-internal spec fn last_delay(transits: [Duration], span: Int) -> Duration {
+// Returns the delay of a run's latest message, given all of them. The baseline is the least transit
+// time from the start of the block before its own.
+internal spec fn last_delay(timings: [Timing], span: Int, age: Duration) -> Duration {
   opaque
 
-  claim result >= 0s and (transits.size != 1 or result == 0s)
+  claim result >= 0s and (timings.size != 1 or result == 0s)
 
-  last = transits.last() else return 0s
-  last - least_from(transits, block_start(transits.size - 1, span) - span)
+  last = timings.last() else return 0s
+  last.transit - least_from(timings, blocks(timings, span, age).previous)
 }
 
-// Returns the least of those at or after a position.
-spec fn least_from(transits: [Duration], first: Int) -> Duration {
-  claim every at in max(first, 0)..transits.size { result <= transits[at] }
-  claim if max(first, 0) < transits.size {
-    any at in max(first, 0)..transits.size { result == transits[at] }
+// Whether a run's latest message was sent more than two ages after the first of the block that it
+// found.
+internal spec fn begins_afresh(timings: [Timing], span: Int, age: Duration) -> Bool {
+  last = timings.size - 1
+  last >= 1
+    and time_between(timings[blocks(timings[..last], span, age).current], timings[last])
+      > 2 * age.micros()
+}
+
+// The positions where the current block and the one before it begin. They're the same if there's
+// no previous block.
+spec data Blocks { previous: Int, current: Int }
+
+// Returns the blocks as they are after a run's latest message.
+spec fn blocks(timings: [Timing], span: Int, age: Duration) -> Blocks {
+  claim 0 <= result.previous <= result.current < max(timings.size, 1)
+
+  last = timings.size - 1
+  if last <= 0 { return Blocks { previous: 0, current: 0 } }
+  found = blocks(timings[..last], span, age)
+  elapsed = time_between(timings[found.current], timings[last])
+  if elapsed > 2 * age.micros() {
+    Blocks { previous: last, current: last }
+  } else if elapsed > age.micros() or last - found.current == span {
+    Blocks { previous: found.current, current: last }
+  } else {
+    found
+  }
+}
+
+// Returns how many microseconds later the second was sent.
+internal spec fn time_between(first: Timing, second: Timing) -> Int {
+  second.sent.micros() - first.sent.micros()
+}
+
+// Returns the least transit time of those at or after a position.
+spec fn least_from(timings: [Timing], first: Int) -> Duration {
+  claim every at in max(first, 0)..timings.size { result <= timings[at].transit }
+  claim if max(first, 0) < timings.size {
+    any at in max(first, 0)..timings.size { result == timings[at].transit }
   }
 
-  last = transits.last() else return 0s
-  if transits.size - 1 <= max(first, 0) { return last }
-  min(least_from(transits[..transits.size - 1], first), last)
-}
-
-// Returns the first position in the block that has this one.
-spec fn block_start(position: Int, span: Int) -> Int {
-  opaque
-
-  claim result <= position and (position < 0 or result >= 0)
-
-  if span >= 1 { position - position.floor_mod(span) } else { position }
-}
-
-proof fn next_block_start(position: Int, span: Int) {
-  require span >= 1, position >= 0
-
-  spec start = block_start(position, span)
-  claim block_start(position + 1, span)
-    == if position + 1 == start + span { position + 1 } else { start }
+  last = timings.last() else return 0s
+  if timings.size - 1 <= max(first, 0) { return last.transit }
+  min(least_from(timings[..timings.size - 1], first), last.transit)
 }

@@ -1,16 +1,20 @@
 // The huge jumps that are waiting to be confirmed.
 
+import ./baseline { Timing }
 import ./counts { Counts }
 
 const capacity = 4
 
-internal data Jump { sequence: Int, transit: Duration }
+internal data Jump { sequence: Int, timing: Timing }
 
 // The first size slots are in use. They're an array, so that holding a jump asks for no memory.
 internal type Jumps { slots: [Jump; capacity], internal readonly size: Size } where size <= capacity
 
 internal fn Jumps.new() -> Jumps {
-  Jumps { slots: [Jump { sequence: 0, transit: 0s }; capacity], size: 0 }
+  Jumps {
+    slots: [Jump { sequence: 0, timing: Timing { sent: 0s, transit: 0s } }; capacity],
+    size: 0,
+  }
 }
 
 internal fn Jumps.oldest_first(self) -> [Jump] { @slots[..@size] }

@@ -3,6 +3,7 @@
 
 pub module
 
+import ./baseline { Timing }
 import ./counts
 import ./options
 import ./run
@@ -66,7 +67,7 @@ pub fn Meter.record(edit self, sequence: Int, sent: Duration, arrived: Duration)
     fails SequenceOutOfRange {
   spec arrival = Arrival {
     sequence,
-    transit: arrived - sent,
+    timing: Timing { sent, transit: arrived - sent },
     before: old @sender,
     counted: old @recent,
   }
@@ -92,7 +93,7 @@ pub fn Meter.record(edit self, sequence: Int, sent: Duration, arrived: Duration)
 
   modulus = @sender.options.modulus
   if not (0 <= sequence < modulus) { fail SequenceOutOfRange { sequence, modulus } }
-  @sender.record(sequence, arrived - sent, edit @recent)
+  @sender.record(sequence, Timing { sent, transit: arrived - sent }, edit @recent)
 }
 
 // Gives up on the pending holes without ending the stream, and returns how many there were. They're

@@ -16,9 +16,12 @@ pub data Options {
   max_ahead: Int = 3_000,
   // A received message is overdue if its delay is more than this. With none, all are on time.
   deadline: Duration? = none,
-  // A run's received messages are taken in blocks of this many. Delay is measured from the quickest
-  // message so far in the current block and the one before it.
+  // A run's received messages are taken in blocks of up to this many. Delay is measured from the
+  // quickest message so far in the current block and the one before it.
   baseline_span: Int = 500,
+  // A message that's sent more than this after its block's first begins the next block, and after
+  // more than twice this it has no previous one. That limits how much drift can count as delay.
+  baseline_age: Duration = 1m,
 }
 
 pub type InvalidOptions =
@@ -29,6 +32,7 @@ pub type InvalidOptions =
   | limits_overlap
   | negative_deadline
   | no_baseline_span
+  | no_baseline_age
 
 InvalidOptions is Shown {
   fn text(self) -> Text {
@@ -40,6 +44,7 @@ InvalidOptions is Shown {
       :limits_overlap => "max_behind + max_ahead has to be less than modulus"
       :negative_deadline => "deadline can't be negative"
       :no_baseline_span => "baseline_span has to be at least 1"
+      :no_baseline_age => "baseline_age has to be more than zero"
     }
   }
 }
@@ -51,7 +56,8 @@ internal fn Options.problem(self) -> InvalidOptions? {
       and @max_ahead >= 1
       and @max_behind + @max_ahead < @modulus <= 1 << 32
       and (@deadline else 0s) >= 0s
-      and @baseline_span >= 1)
+      and @baseline_span >= 1
+      and @baseline_age > 0s)
 
   if @modulus > max_modulus { return :modulus_too_large }
   if @window < 1 { return :no_window }
@@ -64,6 +70,7 @@ internal fn Options.problem(self) -> InvalidOptions? {
   if @max_behind >= @modulus or @max_ahead >= @modulus - @max_behind { return :limits_overlap }
   if @deadline is some(deadline) and deadline < 0s { return :negative_deadline }
   if @baseline_span < 1 { return :no_baseline_span }
+  if @baseline_age <= 0s { return :no_baseline_age }
   none
 }
 

@@ -13,11 +13,15 @@ expect Options { max_ahead: Int.max_value() }.problem() == :limits_overlap
 expect Options { deadline: 0s, baseline_span: 1 }.problem() is none
 expect Options { deadline: -1us }.problem() == :negative_deadline
 expect Options { baseline_span: 0 }.problem() == :no_baseline_span
+expect Options { baseline_age: 1us }.problem() is none
+expect Options { baseline_age: 0s }.problem() == :no_baseline_age
+expect Options { baseline_age: -1us }.problem() == :no_baseline_age
 
-test "the limits on numbers are checked first, then the deadline, and then the span" {
-  options = Options { deadline: -1us, baseline_span: -1 }
+test "the limits on numbers are checked first, then the deadline, the span and the age" {
+  options = Options { deadline: -1us, baseline_span: -1, baseline_age: 0s }
   expect options.problem() == :negative_deadline
   expect Options { ..options, modulus: 3_100 }.problem() == :limits_overlap
+  expect Options { baseline_span: 0, baseline_age: 0s }.problem() == :no_baseline_span
 }
 
 test "a number is extended across the wrap" {

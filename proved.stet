@@ -1,13 +1,14 @@
 // Laws about one call, or several in a row. Each names a harm, and says nothing of how the
 // stream avoids it. This file is only here for its proofs.
 
+import ./baseline { Timing, begins_afresh }
 import ./counts { Counts }
 import ./options { steps_together }
 import ./stream { Stream }
 
 // If the old numbers carry on just after a restart, then it was only stale messages. The step back
 // up to them loses nothing, and leaves no hole to be lost later.
-pub fn carrying_on_loses_nothing(edit stream: Stream, stale: Int, transits: [Duration; 2]) -> Bool {
+pub fn carrying_on_loses_nothing(edit stream: Stream, stale: Int, timings: [Timing; 2]) -> Bool {
   require 0 <= stale < stream.options.modulus
   proved require stream.is_valid()
   claim result
@@ -15,7 +16,7 @@ pub fn carrying_on_loses_nothing(edit stream: Stream, stale: Int, transits: [Dur
   live = stream.current?.highest else return true
   var restart = Counts {}, step = Counts {}
   spec options = stream.options
-  :restarted(highest) = stream.record(stale, transits[0], edit restart) else return true
+  :restarted(highest) = stream.record(stale, timings[0], edit restart) else return true
 
   // The jump was huge, so the mark is more than max_behind above it.
   spec mark = stream.mark else highest
@@ -28,62 +29,59 @@ pub fn carrying_on_loses_nothing(edit stream: Stream, stale: Int, transits: [Dur
     }
   }
 
-  outcome = stream.record((live + 1) % stream.options.modulus, transits[1], edit step)
+  outcome = stream.record((live + 1) % stream.options.modulus, timings[1], edit step)
   step.lost == 0 and (outcome is not :in_order(_) or step.pending == 0)
 }
 
 // A restart is found even if up to three other huge jumps, such as copies or overtakers from the
 // sender's new run, come between a jump and the number after it.
-pub fn restart_is_found(edit stream: Stream, jump: Int, between: [Int], transit: Duration) -> Bool {
+pub fn restart_is_found(edit stream: Stream, jump: Int, between: [Int], timing: Timing) -> Bool {
   require between.size <= 3
   proved require stream.is_valid() and every other in between { stream.is_huge_jump(other) }
   claim result
 
   var counts = Counts {}
-  if stream.record(jump, transit, edit counts) is not :held { return true }
+  if stream.record(jump, timing, edit counts) is not :held { return true }
   for done, other in between {
     invariant identical(stream.current, old stream.current)
     invariant any at in max(stream.jumps.size - 1 - done, 0)..stream.jumps.size {
       stream.jumps.oldest_first()[at].sequence == jump
     }
 
-    if stream.record(other, transit, edit counts) is :restarted(_) { return true }
+    if stream.record(other, timing, edit counts) is :restarted(_) { return true }
   }
 
-  stream.record((jump + 1) % stream.options.modulus, transit, edit counts) is :restarted(_)
+  stream.record((jump + 1) % stream.options.modulus, timing, edit counts) is :restarted(_)
 }
 
 // A steady link isn't blamed, whatever its clocks say. Nothing is overdue unless there's a
 // deadline, and some message in its run was quicker by more than that.
-pub fn overdue_has_a_cause(
-  edit stream: Stream,
-  sequence: Int,
-  transit: Duration,
-) -> ProofOnly<Bool> {
+pub fn overdue_has_a_cause(edit stream: Stream, sequence: Int, timing: Timing) -> ProofOnly<Bool> {
   proved require stream.is_valid()
   claim result
 
   var counts = Counts {}
-  _ = stream.record(sequence, transit, edit counts)
+  _ = stream.record(sequence, timing, edit counts)
   proof_only(
     counts.overdue == 0
       or (stream.options.deadline is some(deadline)
-        and any quicker in stream.transits() { transit - quicker > deadline })
+        and any quicker in stream.timings() { timing.transit - quicker.transit > deadline })
   )
 }
 
 // The end of a block can't hide a spike. A message that a run receives is overdue if the one before
-// it was quicker by more than the deadline.
-pub fn spike_is_overdue(edit stream: Stream, sequence: Int, transit: Duration) -> ProofOnly<Bool> {
+// it was quicker by more than the deadline, unless it begins the blocks afresh.
+pub fn spike_is_overdue(edit stream: Stream, sequence: Int, timing: Timing) -> ProofOnly<Bool> {
   proved require stream.is_valid()
   claim result
 
   var counts = Counts {}
-  _ = stream.record(sequence, transit, edit counts)
-  spec transits = stream.transits()
+  _ = stream.record(sequence, timing, edit counts)
+  spec timings = stream.timings()
   spec is_spike = stream.options.deadline is some(deadline)
-    and transits.size >= 2
-    and transit - transits[transits.size - 2] > deadline
+    and timings.size >= 2
+    and timing.transit - timings[timings.size - 2].transit > deadline
+    and not begins_afresh(timings, stream.options.baseline_span, stream.options.baseline_age)
   proof_only(counts.received == 0 or not is_spike or counts.overdue == 1)
 }
 
@@ -103,7 +101,7 @@ pub fn settling_again_changes_nothing(edit stream: Stream, edit counts: Counts) 
 pub fn settled_numbers_stay_as_they_were(
   edit stream: Stream,
   later: [Int],
-  transit: Duration,
+  timing: Timing,
 ) -> ProofOnly<Bool> {
   require later.all(sequence => 0 <= sequence < stream.options.modulus)
   proved require stream.is_valid()
@@ -121,7 +119,7 @@ pub fn settled_numbers_stay_as_they_were(
 
     // A restart ends the run, and so does a return, which clears the mark.
     mark = stream.mark
-    if stream.record(sequence, transit, edit counts) is :restarted(_) or stream.mark != mark {
+    if stream.record(sequence, timing, edit counts) is :restarted(_) or stream.mark != mark {
       return proof_only(true)
     }
   }

@@ -3,7 +3,7 @@
 part of stream
 
 // A message, with the stream and the counts that it finds. Each rule is given what it left.
-internal spec data Arrival { sequence: Int, transit: Duration, before: Stream, counted: Counts }
+internal spec data Arrival { sequence: Int, timing: Timing, before: Stream, counted: Counts }
 
 spec fn Arrival.is_return(self) -> Bool {
   @before.returns_at(@sequence) and not @before.is_confirmed_by(@sequence)
@@ -164,12 +164,12 @@ internal spec fn Arrival.measures_jitter(
   is_measured = if outcome is :restarted(number) {
     any jump in @before.jumps.oldest_first() {
       jump.sequence == number - 1
-        and after.jitter.has_measured(jump.transit, @transit, @before.jitter)
+        and after.jitter.has_measured(jump.timing.transit, @timing.transit, @before.jitter)
     }
   } else if @before.current is none or @is_return() {
-    after.jitter.has_measured(none, @transit, @before.jitter)
+    after.jitter.has_measured(none, @timing.transit, @before.jitter)
   } else {
-    after.jitter.has_measured(@before.jitter.last_transit, @transit, @before.jitter)
+    after.jitter.has_measured(@before.jitter.last_transit, @timing.transit, @before.jitter)
   }
 
   if outcome is :in_order(_) | :reordered(_) | :restarted(_) {
@@ -192,15 +192,15 @@ internal spec fn Arrival.measures_delay(
     :restarted(number) => {
       run.has_judged(number, counts, SpecSet<Int>(), @counted)
         and any jump in @before.jumps.oldest_first() {
-          jump.sequence == number - 1 and after.transits() == [jump.transit, @transit]
+          jump.sequence == number - 1 and after.timings() == [jump.timing, @timing]
         }
     }
     :in_order(number) | :reordered(number) => {
       if @before.current is some(earlier) and not @is_return() {
-        after.transits() == @before.transits() + [@transit]
+        after.timings() == @before.timings() + [@timing]
           and run.has_judged(number, counts, earlier.history().overdue, @counted)
       } else {
-        after.transits() == [@transit] and run.has_judged(number, counts, SpecSet<Int>(), @counted)
+        after.timings() == [@timing] and run.has_judged(number, counts, SpecSet<Int>(), @counted)
       }
     }
     :duplicate(_) | :too_late(_) | :held => {
@@ -217,7 +217,7 @@ internal spec fn Arrival.holds_newest_jumps(self, after: Stream) -> Bool {
   } else if @before.holds(@sequence) {
     identical(after.jumps, @before.jumps)
   } else {
-    after.jumps.has_added(Jump { sequence: @sequence, transit: @transit }, @before.jumps)
+    after.jumps.has_added(Jump { sequence: @sequence, timing: @timing }, @before.jumps)
   }
 }
 

@@ -1,6 +1,6 @@
 // Follows one unbroken run of a sender's numbers, which are already extended.
 
-import ./baseline { Baseline, last_delay }
+import ./baseline { Baseline, Timing, last_delay }
 import ./counts { Counts }
 import ./history { History, settles_next, settles_stretch }
 import ./options { Options }
@@ -33,12 +33,7 @@ internal type Run {
   overdue: ProofOnly<SpecSet<Int>>,
 }
 
-internal fn Run.start(
-  number: Int,
-  transit: Duration,
-  options: Options,
-  edit counts: Counts,
-) -> Run {
+internal fn Run.start(number: Int, timing: Timing, options: Options, edit counts: Counts) -> Run {
   require options.problem() is none
 
   counts.add_pending(1)
@@ -47,22 +42,23 @@ internal fn Run.start(
     lowest: number,
     highest: number,
     window: Window.new(options.window),
-    baseline: Baseline.new(options.baseline_span, transit),
+    baseline: Baseline.new(options.baseline_span, options.baseline_age, timing),
     deadline: options.deadline,
     received: proof_only(SpecSet<Int>().with_key(number)),
     overdue: proof_only(SpecSet<Int>()),
   }
 }
 
-internal fn Run.record(edit self, number: Int, transit: Duration, edit counts: Counts) -> Outcome {
+internal fn Run.record(edit self, number: Int, timing: Timing, edit counts: Counts) -> Outcome {
   proved require @is_valid()
   claim @is_valid() and @is_in_step(counts, old self, old counts)
   claim counts.has_same_arrivals(old counts)
   claim @has_recorded(number, result, counts, old self, old counts)
   claim @history().has_settled((old self).first_unsettled(), @first_unsettled(), counts, old counts)
-  claim @deadline == old @deadline and @baseline.span == old @baseline.span
+  claim @deadline == old @deadline
+  claim @baseline.span == old @baseline.span and @baseline.age == old @baseline.age
   claim if result is :in_order(_) | :reordered(_) {
-    @baseline.transits == old @baseline.transits + [transit]
+    @baseline.timings == old @baseline.timings + [timing]
       and @has_judged(number, counts, old @overdue, old counts)
   } else {
     identical(self, old self) and counts.has_same_delays(old counts)
@@ -76,7 +72,7 @@ internal fn Run.record(edit self, number: Int, transit: Duration, edit counts: C
   }
 
   if number > @highest {
-    @advance_to(number, @baseline.add(transit), edit counts)
+    @advance_to(number, @baseline.add(timing), edit counts)
     return :in_order(number)
   }
 
@@ -89,7 +85,7 @@ internal fn Run.record(edit self, number: Int, transit: Duration, edit counts: C
 
   if number < @lowest { @extend_down_to(number, edit counts) }
   if not @window.is_hole(behind) { return :duplicate(number) }
-  delay = @baseline.add(transit)
+  delay = @baseline.add(timing)
   status = @judge(delay)
   @window.set(behind, status)
   counts.receive(delay, status == :overdue)
@@ -389,7 +385,7 @@ internal spec fn Run.has_judged(
   earlier: SpecSet<Int>,
   counted: Counts,
 ) -> Bool {
-  delay = last_delay(@baseline.transits, @baseline.span)
+  delay = last_delay(@baseline.timings, @baseline.span, @baseline.age)
   is_overdue = delay > (@deadline else delay)
   identical(@overdue, if is_overdue { earlier.with_key(number) } else { earlier })
     and counts.overdue == counted.overdue + Int(is_overdue)

@@ -3,6 +3,7 @@
 
 part rules
 
+import ./baseline { Timing }
 import ./counts { Counts }
 import ./history { settles_nothing }
 import ./jitter { Jitter }
@@ -29,12 +30,12 @@ internal fn Stream.new(options: Options) -> Stream {
 internal fn Stream.record(
   edit self,
   sequence: Int,
-  transit: Duration,
+  timing: Timing,
   edit counts: Counts,
 ) -> Outcome {
   require 0 <= sequence < @options.modulus
   proved require @is_valid() and counts.adds_up()
-  spec arrival = Arrival { sequence, transit, before: old self, counted: old counts }
+  spec arrival = Arrival { sequence, timing, before: old self, counted: old counts }
   claim @is_valid() and @is_in_step(counts, old self, old counts)
   claim counts.adds_up() and counts.arrivals == old counts.arrivals + 1
   claim arrival.starts_range(result, self, counts)
@@ -53,14 +54,14 @@ internal fn Stream.record(
     window_never_confirms(self, sequence, number)
   }
 
-  outcome = @place(sequence, transit, edit counts)
+  outcome = @place(sequence, timing, edit counts)
   counts.arrivals += 1
   match outcome {
     :duplicate(_) => counts.duplicates += 1
     :too_late(_) => counts.too_late += 1
     :held => {}  // Jumps.hold has counted it.
     :in_order(_) | :reordered(_) | :restarted(_) => {
-      @jitter.add(transit)
+      @jitter.add(timing.transit)
       counts.max_jitter = max(counts.max_jitter, @jitter.estimate())
     }
   }
@@ -97,30 +98,30 @@ internal fn Stream.finish(edit self, edit counts: Counts) {
   @finish_run(edit counts)
 }
 
-fn Stream.place(edit self, sequence: Int, transit: Duration, edit counts: Counts) -> Outcome {
+fn Stream.place(edit self, sequence: Int, timing: Timing, edit counts: Counts) -> Outcome {
   require 0 <= sequence < @options.modulus
   proved require @is_valid() and counts.numbers_add_up()
 
   if @jumps.size > 0 {
     if @jumps.find(@options.previous(sequence)) is some(jump) {
-      return @restart_at(jump, transit, edit counts)
+      return @restart_at(jump, timing, edit counts)
     }
 
     if @jumps.find(sequence) is not none { return :duplicate(sequence) }
   }
 
-  edit current = @current else return @begin_at(sequence, transit, edit counts)
+  edit current = @current else return @begin_at(sequence, timing, edit counts)
   number = @options.extend(current.highest, sequence) else {
-    @jumps.hold(Jump { sequence, transit }, edit counts)
+    @jumps.hold(Jump { sequence, timing }, edit counts)
     return :held
   }
 
   @jumps.reject_all(edit counts)
   if is_return(number, current.highest, @mark, @options.window) {
-    return @begin_at(sequence, transit, edit counts)
+    return @begin_at(sequence, timing, edit counts)
   }
 
-  current.record(number, transit, edit counts)
+  current.record(number, timing, edit counts)
 }
 
 // Whether number steps back up to about where the run before stopped.
@@ -129,22 +130,22 @@ fn is_return(number: Int, highest: Int, mark: Int?, window: Int) -> Bool {
 }
 
 // Begins a run with one message, which is the stream's first or a return.
-fn Stream.begin_at(edit self, sequence: Int, transit: Duration, edit counts: Counts) -> Outcome {
+fn Stream.begin_at(edit self, sequence: Int, timing: Timing, edit counts: Counts) -> Outcome {
   require sequence >= 0
   proved require @is_valid() and counts.numbers_add_up() and @jumps.size == 0
   claim @is_valid() and @has_begun_run(sequence, sequence, counts, old self, old counts)
   claim result == :in_order(sequence) and @mark is none and counts.has_same_arrivals(old counts)
-  claim @jitter.is_rebased(none, old @jitter) and @transits() == [transit]
+  claim @jitter.is_rebased(none, old @jitter) and @timings() == [timing]
 
   @mark = none
   @jitter.rebase(none)
   @finish_run(edit counts)
-  @current = Run.start(sequence, transit, @options, edit counts)
+  @current = Run.start(sequence, timing, @options, edit counts)
   :in_order(sequence)
 }
 
 // Begins a new run with the jump and the number that confirmed it.
-fn Stream.restart_at(edit self, jump: Jump, transit: Duration, edit counts: Counts) -> Outcome {
+fn Stream.restart_at(edit self, jump: Jump, timing: Timing, edit counts: Counts) -> Outcome {
   proved require @is_valid() and counts.numbers_add_up() and @jumps.oldest_first().has(jump)
   claim @is_valid()
     and @has_begun_run(jump.sequence, jump.sequence + 1, counts, old self, old counts)
@@ -152,7 +153,7 @@ fn Stream.restart_at(edit self, jump: Jump, transit: Duration, edit counts: Coun
   claim old @current is some(ended)
     and @mark is some(mark)
     and @options.is_next_like(mark, ended.highest, jump.sequence + 1)
-  claim @jitter.is_rebased(jump.transit, old @jitter) and @transits() == [jump.transit, transit]
+  claim @jitter.is_rebased(jump.timing.transit, old @jitter) and @timings() == [jump.timing, timing]
   claim counts.restarts == old counts.restarts + 1 and counts.arrivals == old counts.arrivals
   claim counts.strays == old counts.strays + (old self).held_count() - 1
   claim counts.duplicates == old counts.duplicates and counts.too_late == old counts.too_late
@@ -160,11 +161,11 @@ fn Stream.restart_at(edit self, jump: Jump, transit: Duration, edit counts: Coun
   @jumps.reject_others(edit counts)
   counts.restarts += 1
   @mark = @current.map(ended => @options.next_like(ended.highest, jump.sequence + 1))
-  @jitter.rebase(jump.transit)
+  @jitter.rebase(jump.timing.transit)
   @finish_run(edit counts)
-  var next = Run.start(jump.sequence, jump.transit, @options, edit counts)
+  var next = Run.start(jump.sequence, jump.timing, @options, edit counts)
   spec started = counts
-  _ = next.record(jump.sequence + 1, transit, edit counts)
+  _ = next.record(jump.sequence + 1, timing, edit counts)
   proof settles_nothing(next.history(), next.oldest() - 1, counts, started)
   @current = next
   :restarted(jump.sequence + 1)
@@ -185,6 +186,7 @@ internal spec fn Stream.is_valid(self) -> Bool {
       and run.window.size == @options.window
       and run.deadline == @options.deadline
       and run.baseline.span == @options.baseline_span
+      and run.baseline.age == @options.baseline_age
       and every jump in @jumps.oldest_first() {
         0 <= jump.sequence < @options.modulus and @is_huge_jump(jump.sequence)
       }
@@ -225,9 +227,9 @@ internal spec fn Stream.open_misses(self) -> Int {
   if @current is some(run) { run.open_misses() } else { 0 }
 }
 
-// Returns the transit times of the current run's received messages, in the order that they arrived.
-internal spec fn Stream.transits(self) -> [Duration] {
-  if @current is some(run) { run.baseline.transits } else { [] }
+// Returns the times of the current run's received messages, in the order that they arrived.
+internal spec fn Stream.timings(self) -> [Timing] {
+  if @current is some(run) { run.baseline.timings } else { [] }
 }
 
 internal spec fn Stream.held_count(self) -> Int { @jumps.size }

@@ -29,7 +29,10 @@ test "a long clean stream stays clean through many wraps" {
 test "a dropout across the largest jumps is counted without visiting them" {
   modulus = 1 << 32
   step = modulus - 101
-  options = Options { ..playout, modulus, max_ahead: step, baseline_span: Int.max_value() }
+
+  // The messages are stamped up to three years apart, and the first has to stay in the baseline.
+  one_block = Options { ..playout, baseline_span: Int.max_value(), baseline_age: 100_000h }
+  options = Options { ..one_block, modulus, max_ahead: step }
   messages = List.filled_by(1_001, nth => (nth * step % modulus, if nth == 0 { 30 } else { 130 }))
   total = timed_total(messages, options)
   expect total.overdue == 1_000 and total.dropouts == 1 and total.max_dropout == 1_000 * step
