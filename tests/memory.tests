@@ -121,10 +121,12 @@ test "with its spare room, a run takes at most two bits for each number in its w
   expect 0 < allocated <= 2 * window.ceil_div(64) * 8
 }
 
-test "a deadline costs another bit for each number in the window, whatever the span" {
+test "a deadline costs another bit for each number in the window, whatever the span and age" {
   window = each(1, 64, 200)
   baseline_span = each(1, 500, Int.max_value())
-  var meter = Meter.new(Options { window, max_behind: 300, deadline: 80ms, baseline_span })
+  baseline_age = each(100ms, 1m, 100_000h)
+  options = Options { window, max_behind: 300, deadline: 80ms, baseline_span, baseline_age }
+  var meter = Meter.new(options)
   var highest = 1_000
   for round in 0..10 {
     send_rough_traffic(edit meter, edit highest, round < 5, round)

@@ -6,7 +6,7 @@ import random
 
 type Fate = received | pending | lost
 
-data Message { number: Int, transit: Duration }
+data Message { number: Int, sent: Duration, transit: Duration }
 
 type Model {
   options: Options,
@@ -27,13 +27,13 @@ type Model {
 fn highest_of(numbers: [Int]) -> Int { numbers.max() else panic("a run is never empty") }
 fn lowest_of(numbers: [Int]) -> Int { numbers.min() else panic("a run is never empty") }
 
-fn Model.record(edit self, sequence: Int, transit: Duration) -> Outcome {
-  outcome = @judge(sequence, transit)
+fn Model.record(edit self, sequence: Int, sent: Duration, transit: Duration) -> Outcome {
+  outcome = @judge(sequence, sent, transit)
   @outcomes.push(outcome)
   outcome
 }
 
-fn Model.judge(edit self, sequence: Int, transit: Duration) -> Outcome {
+fn Model.judge(edit self, sequence: Int, sent: Duration, transit: Duration) -> Outcome {
   if @held.find_where(jump => (jump.number + 1) % @options.modulus == sequence) is some(at) {
     jump = @held.remove(at)
     @reject_held()
@@ -41,13 +41,13 @@ fn Model.judge(edit self, sequence: Int, transit: Duration) -> Outcome {
     var mark = jump.number + 2
     while mark % @options.modulus != stopped % @options.modulus { mark += 1 }
     @mark = mark
-    @runs.push([jump, Message { number: jump.number + 1, transit }])
+    @runs.push([jump, Message { number: jump.number + 1, sent, transit }])
     return :restarted(jump.number + 1)
   }
 
   if @held.any(jump => jump.number == sequence) { return :duplicate(sequence) }
   if @runs.is_empty() {
-    @runs.push([Message { number: sequence, transit }])
+    @runs.push([Message { number: sequence, sent, transit }])
     return :in_order(sequence)
   }
 
@@ -60,14 +60,14 @@ fn Model.judge(edit self, sequence: Int, transit: Duration) -> Outcome {
     if is_near_mark and number > highest + @options.window {
       @mark = none
       @returns.push(@runs.size)
-      @runs.push([Message { number: sequence, transit }])
+      @runs.push([Message { number: sequence, sent, transit }])
       return :in_order(sequence)
     }
 
     if number <= highest - @options.window { return :too_late(number) }
     if numbers.has(number) { return :duplicate(number) }
     if @was_settled(@runs.size - 1, number) { return :too_late(number) }
-    @runs[@runs.size - 1].push(Message { number, transit })
+    @runs[@runs.size - 1].push(Message { number, sent, transit })
     if number > highest { return :in_order(number) }
     @displacements.push(highest - number)
     return :reordered(number)
@@ -78,7 +78,7 @@ fn Model.judge(edit self, sequence: Int, transit: Duration) -> Outcome {
     @strays += 1
   }
 
-  @held.push(Message { number: sequence, transit })
+  @held.push(Message { number: sequence, sent, transit })
   :held
 }
 
@@ -120,17 +120,27 @@ fn Model.estimates(self) -> List<Duration> {
   estimates
 }
 
-// Returns the delay of the message at this position in a run.
-fn Model.delay(self, run: [Message], at: Int) -> Duration {
-  span = @options.baseline_span
-  first = max(at / span - 1, 0) * span
-  quickest = run[first..=at].min_by(message => message.transit) else panic("it has this message")
-  run[at].transit - quickest.transit
+// Returns the delay of each message in a run.
+fn Model.delays_in(self, run: [Message]) -> List<Duration> {
+  var delays = List<Duration>(), previous = List<Message>(), block = List<Message>()
+  for message in run {
+    later = message.sent - (block.first()?.sent else message.sent)
+    if later > 2 * @options.baseline_age {
+      previous.clear()
+      block.clear()
+    } else if later > @options.baseline_age or block.size == @options.baseline_span {
+      previous = replace(edit block, [])
+    }
+
+    block.push(message)
+    least = (previous + block).map(recent => recent.transit).min() else panic("it has this message")
+    delays.push(message.transit - least)
+  }
+
+  delays
 }
 
-fn Model.delays(self) -> List<Duration> {
-  @runs.flat_map(run => List.filled_by(run.size, at => @delay(run, at)))
-}
+fn Model.delays(self) -> List<Duration> { @runs.flat_map(run => @delays_in(run)) }
 
 fn Model.is_on_time(self, delay: Duration) -> Bool { delay <= (@options.deadline else delay) }
 
@@ -162,7 +172,7 @@ fn Model.misses(self) -> Misses {
   var misses = Misses {}
   for at, run in @runs {
     var is_on_time = Map<Int, Bool>(), stretch = 0
-    for nth, message in run { is_on_time[message.number] = @is_on_time(@delay(run, nth)) }
+    for nth, delay in @delays_in(run) { is_on_time[run[nth].number] = @is_on_time(delay) }
     is_over = @is_finished or at < @runs.size - 1
     highest = highest_of(is_on_time.keys())
     for number in lowest_of(is_on_time.keys())..=highest {
@@ -302,7 +312,7 @@ fn compare(options: Options, steps: [Step], seed: Int) {
     sequence = (sequence + distance).floor_mod(options.modulus)
     sent = rng.below(100_000) * 1us
     arrived = rng.below(100_000) * 1us
-    expect meter.record(sequence, sent, arrived) == model.record(sequence, arrived - sent)
+    expect meter.record(sequence, sent, arrived) == model.record(sequence, sent, arrived - sent)
   }
 
   expect meter.totals() == model.totals()
@@ -319,6 +329,7 @@ test "it agrees with the model for any small options" (
   spare: Few,
   deadline: Few?,
   span: Few,
+  age: Few,
   steps: List<Step>,
   seed: Int,
 ) {
@@ -332,6 +343,7 @@ test "it agrees with the model for any small options" (
     max_ahead,
     deadline: deadline.map(ticks => ticks * 20ms),
     baseline_span: span + 1,
+    baseline_age: each(1m, (age + 1) * 10ms),
   }
 
   compare(options, steps, seed)
@@ -392,7 +404,8 @@ test "it agrees with the model on a stream that often restarts" (seed: Int) {
   }
 
   limits = Options { modulus: 40, window: 5, max_behind: 7, max_ahead: 9 }
-  options = each(limits, Options { ..limits, deadline: 30ms, baseline_span: 3 })
+  timed = Options { ..limits, deadline: 30ms, baseline_span: 3 }
+  options = each(limits, timed, Options { ..timed, baseline_age: 20ms })
   compare(options, steps, seed)
   compare(options, with_settling(steps, 6, edit rng), seed)
 }
@@ -410,6 +423,7 @@ test "it agrees with the model on a long stream, with a window of several words"
   }
 
   limits = Options { modulus: 360, window: 130, max_behind: 140, max_ahead: 170 }
-  options = each(limits, Options { ..limits, deadline: 80ms, baseline_span: 25 })
+  timed = Options { ..limits, deadline: 80ms, baseline_span: 25 }
+  options = each(limits, timed, Options { ..timed, baseline_age: 35ms })
   compare(options, if each(false, true) { with_settling(steps, 50, edit rng) } else { steps }, seed)
 }
