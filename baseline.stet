@@ -90,6 +90,12 @@ spec data Blocks { previous: Int, current: Int }
 spec fn blocks(timings: [Timing], span: Int, age: Duration) -> Blocks {
   claim 0 <= result.previous <= result.current < max(timings.size, 1)
 
+  // The latest was sent at most three ages after the first that it's measured from.
+  claim if timings.size >= 1 and age >= 0s {
+    time_between(timings[result.previous], timings[result.current]) <= 2 * age.micros()
+      and time_between(timings[result.current], timings[timings.size - 1]) <= age.micros()
+  }
+
   last = timings.size - 1
   if last <= 0 { return Blocks { previous: 0, current: 0 } }
   found = blocks(timings[..last], span, age)

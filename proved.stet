@@ -1,9 +1,9 @@
 // Laws about one call, or several in a row. Each names a harm, and says nothing of how the
 // stream avoids it. This file is only here for its proofs.
 
-import ./baseline { Timing, begins_afresh }
+import ./baseline { Timing, begins_afresh, time_between }
 import ./counts { Counts }
-import ./options { steps_together }
+import ./options { Options, steps_together }
 import ./stream { Stream }
 
 // If the old numbers carry on just after a restart, then it was only stale messages. The step back
@@ -83,6 +83,53 @@ pub fn spike_is_overdue(edit stream: Stream, sequence: Int, timing: Timing) -> P
     and timing.transit - timings[timings.size - 2].transit > deadline
     and not begins_afresh(timings, stream.options.baseline_span, stream.options.baseline_age)
   proof_only(counts.received == 0 or not is_spike or counts.overdue == 1)
+}
+
+// Nor can the age hide one from a sender that keeps sending. However the blocks fall, a spike is
+// overdue if it was sent at most an age after the message before it.
+pub fn spike_within_an_age_is_overdue(
+  edit stream: Stream,
+  sequence: Int,
+  timing: Timing,
+) -> ProofOnly<Bool> {
+  proved require stream.is_valid()
+  claim result
+
+  var counts = Counts {}
+  _ = stream.record(sequence, timing, edit counts)
+  spec timings = stream.timings()
+  spec is_spike = stream.options.deadline is some(deadline)
+    and timings.size >= 2
+    and timing.transit - timings[timings.size - 2].transit > deadline
+    and time_between(timings[timings.size - 2], timing) <= stream.options.baseline_age.micros()
+  proof_only(counts.received == 0 or not is_spike or counts.overdue == 1)
+}
+
+// Drift isn't blamed on the link, however slowly the sender sends or long it pauses, and whatever
+// the span is.
+pub fn drift_is_little_delay(
+  edit stream: Stream,
+  sequence: Int,
+  timing: Timing,
+) -> ProofOnly<Bool> {
+  proved require stream.is_valid() and stream.options.baseline_age == Options {}.baseline_age
+  claim result
+
+  var counts = Counts {}
+  _ = stream.record(sequence, timing, edit counts)
+  proof_only(counts.max_delay <= 18ms or not only_drifts(stream.timings()))
+}
+
+// Whether the messages arrived in the order that they were sent, and their transit rose by at most
+// 100 parts per million of the time between them, rounded up to a microsecond.
+spec fn only_drifts(timings: [Timing]) -> Bool {
+  every later in 0..timings.size {
+    every earlier in 0..later {
+      elapsed = time_between(timings[earlier], timings[later])
+      rise = timings[later].transit - timings[earlier].transit
+      elapsed >= 0 and rise.micros() <= elapsed.ceil_div(10_000)
+    }
+  }
 }
 
 // A timer that fires twice counts nothing twice.
