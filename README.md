@@ -95,7 +95,8 @@ Messages that were dropped above the highest number aren't holes yet, so settlin
 | `max_behind` | 100 | A number that's further behind the highest is a huge jump. It has to be at least `window`. |
 | `max_ahead` | 3,000 | A number that's further ahead is a huge jump. |
 | `deadline` | none | A received message whose delay is more than this is overdue. It can be zero, but not negative. |
-| `baseline_span` | 500 | How many received messages are in each block that delay is measured from. It has to be at least 1. |
+| `baseline_span` | 500 | The most received messages in each block that delay is measured from. It has to be at least 1. |
+| `baseline_age` | 1 minute | A message that's sent more than this after its block's first begins another block. It has to be more than zero. |
 
 A huge jump is taken for a restart if the number after it follows, and otherwise for a stray. So set `max_behind` above the worst lateness that you expect, and `max_ahead` above the longest outage. Their sum has to be less than `modulus`, so for an 8-bit number you might write `Options { modulus: 256, window: 32, max_behind: 64, max_ahead: 127 }`.
 
@@ -122,10 +123,15 @@ overdue 1, lost 1, max delay 81ms
 dropouts 1, longest 2
 ```
 
-The clocks may disagree and drift, so delay is measured from the quickest recent message. A message's *transit* is its arrival time less its send time. Each run's received messages are taken in blocks of `baseline_span`, in the order that they arrive. A message's *delay* is its transit less the least in the block before, and in its own block up to and including itself.
+The clocks may disagree and drift, so delay is measured from the quickest recent message. A message's *transit* is its arrival time less its send time. Each run's received messages are taken in blocks, in the order that they arrive. Each one's send time is compared with that of the first message in the current block, even if that block is full:
+1. If it's more than twice `baseline_age` later, the message begins the blocks *afresh*. It has no previous block, so its delay is zero. That doesn't end the run or a dropout.
+2. Otherwise, if it's more than `baseline_age` later, or the block has `baseline_span` messages, it begins the next block.
+3. Otherwise it joins the block, however much earlier it was sent.
+
+A message's *delay* is its transit less the least in the block before, and in its own block up to and including itself.
 - A message is *overdue* if its delay is more than the deadline, and otherwise *on time*. With no deadline, all are on time.
 - An overdue message is still received. It fills its hole, may be reordered, and moves jitter.
-- Duplicates, strays and messages that are too late have no delay, and are in no block.
+- Duplicates, strays and messages that are too late have no delay, are in no block and end none. Nor does an arrival time end a block.
 - A restart or a return begins the blocks afresh. A held jump counts once it's confirmed, as its run's first message, with its first copy's times.
 
 A number is *missed* if it's lost or was received overdue, and `miss_rate()` is (`lost` + `overdue`) / (`lost` + `received`). A *dropout* is a whole stretch of one or more missed numbers in a run. It's counted when the on-time number after it leaves the window or is settled, or its run ends. Until then its numbers are in `open_misses`. Single losses and bursts count only lost numbers.
@@ -134,6 +140,13 @@ These are the limits:
 - A run's first messages may be judged too kindly, since a quicker one may not have come yet. The very first is always on time.
 - A lasting rise in transit is forgiven within two blocks.
 - A number that's too late stays lost, even if it met the deadline. So make `window` cover your playout buffer, and wait at least that long before you settle.
+
+### Choosing the age
+Times alone can't tell drift from a queue that grows slowly, so the age decides how much of both is forgiven. Make it several times the sender's interval, and otherwise as long as your clocks allow. With an 80 ms deadline and clocks within 100 parts per million, the default suits anything from audio to a message every ten seconds.
+- **The drift over three ages has to be well under the deadline,** since that much can count as delay. At 100 parts per million, it's 18 ms with the default age, and 180 ms with an age of ten minutes. For worse clocks or a tighter deadline, shorten the age.
+- **Delay that builds up slowly goes unseen.** If each of 30,000 messages, 20 ms apart, takes 80 microseconds longer than the last, the queue reaches 2.4 s and an 80 ms deadline finds nothing. A longer age and span see more of it.
+- **A sender with few messages in each age is judged too kindly,** since there are few to be the quickest, and a rise in transit is forgiven after a few of them. Lengthen the age, if the drift allows.
+- **A sender whose messages are over two ages apart is never overdue,** since each begins afresh. The same goes for the first message after such a pause. If no age suits both the sender and the clocks, correct the drift before you pass the times.
 
 ## Restarts and returns
 A meter holds up to four different huge jumps, and `held` counts them. The first of these that fits decides an arrival:
@@ -189,7 +202,8 @@ The proofs show that the meter follows its rules, and not that it guesses rightl
 
 **Overdue messages and dropouts**
 - A received message's delay follows [the rules above](#overdue-messages-and-dropouts), and it's overdue exactly when that's more than the deadline. Nothing later changes that. Other messages have no delay, and affect no other's.
-- A message is overdue only if another in its run was quicker by more than the deadline. It always is if the one that its run received just before it was that much quicker.
+- A message is overdue only if another in its run was quicker by more than the deadline. It always is if the one that its run received just before it was that much quicker, unless it begins afresh. That exception never applies if it was sent at most an age after that one.
+- With the default age and any span, no delay is above 18 ms in a run whose messages arrive in the order that they were sent, and whose transit rises by at most 100 parts per million of the time between any two. That holds however slowly they're sent, and through any pause.
 - Each whole stretch of missed numbers in a run is one dropout of its full length. It's counted when the number after it is settled, or the run ends. After `finish`, no miss is open.
 
 **Settling**
@@ -198,7 +212,7 @@ The proofs show that the meter follows its rules, and not that it guesses rightl
 - That run's range no longer grows downward. A later run starts free of this.
 
 **What's refused**
-- `Meter.new` accepts just the options where `1 <= window <= max_behind`, `max_ahead >= 1`, `max_behind + max_ahead < modulus <= 2^32`, `baseline_span >= 1`, and any deadline is at least zero.
+- `Meter.new` accepts just the options where `1 <= window <= max_behind`, `max_ahead >= 1`, `max_behind + max_ahead < modulus <= 2^32`, `baseline_span >= 1`, `baseline_age > 0s`, and any deadline is at least zero.
 - `record` fails only for a number that's out of range, and then changes nothing.
 
 rules.stet, history.stet and baseline.stet have the exact words for one call, and proved.stet has laws that follow from them.
@@ -209,11 +223,11 @@ rules.stet, history.stet and baseline.stet have the exact words for one call, an
 - That a replay of old messages adds no losses, if it's one unbroken stretch that stops short of the window, and the live numbers then carry on where they stopped.
 - That if no message arrives behind its run's highest number, the totals after `finish` are the same however often the meter was settled.
 - That it goes on measuring after a restart, on a link that swaps pairs or follows each message with copies.
-- That it finds just the dropouts that a listener would hear on a made-up link, and that clocks which drift slowly make nothing overdue.
-- That two meters which differ only in `deadline` and `baseline_span` give the same outcomes, and the same counts apart from those of delay and dropouts. The other rules are proved for any deadline and span, but no proof compares two meters.
+- That it finds just the dropouts that a listener would hear on a made-up link.
+- That two meters which differ only in `deadline`, `baseline_span` and `baseline_age` give the same outcomes, and the same counts apart from those of delay and dropouts. The other rules are proved for any deadline, span and age, but no proof compares two meters.
 - `loss_rate()`, `miss_rate()`, the three means, the default options, and which reason is given for options that are refused.
 - That jitter stays within a microsecond of the RFC's formula in real numbers.
-- That a meter's memory stays at a bit for each number in its window, or two with a deadline, through gaps, strays, restarts, returns and settling, and whatever `baseline_span` is, with at most as much again in spare room. The proofs only show that no bit is set beyond the window, and that at most four jumps are held.
+- That a meter's memory stays at a bit for each number in its window, or two with a deadline, through gaps, strays, restarts, returns and settling, and whatever `baseline_span` and `baseline_age` are, with at most as much again in spare room. The proofs only show that no bit is set beyond the window, and that at most four jumps are held.
 
 ## What's checked at run time
 The proofs are about calls that return, and don't rule out a panic. Overflow would panic. The counts have 64 bits, which takes two billion of the largest jumps that any options allow. A difference between times doesn't overflow, but stops at about 36,000 years, as any Duration does.
