@@ -167,6 +167,8 @@ Numbers alone can't always tell what happened, so distrust the losses around a `
 - A stray's number can later be lost.
 - A restart goes unconfirmed if each jump becomes a stray before the number after it arrives, as when a link reverses every three messages. Then `strays` keeps rising and `received` doesn't.
 
+**A reboot within `max_behind` of the highest number isn't seen,** and `restarts` stays as it was. Until they pass that number, its messages read as copies or as too late, which hides their losses. Then the step in the sender's clock is charged to the link, as jitter and delay. With an 80 ms deadline, a sender that went back to 0 after 90 messages, and set its clock back by 10 s, gave 910 overdue on a perfect link. If you can tell a reboot some other way, such as by a session id, finish the meter and make a new one. Otherwise have the sender begin at a random number, as RTP does. That's usually a huge jump, though about one in twenty isn't with the default options.
+
 ## Speed
 A message takes constant time, plus a step for each number that it skips, up to the size of the window. A restart, a return, `settle` or `finish` takes at most a step for each number in the window, and none for those that are settled already. With the defaults, bench/main.stet measured about 23 ns for a message in order, and about 230 ns after the widest gap.
 

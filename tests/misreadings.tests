@@ -27,6 +27,22 @@ test "a restart that isn't a huge jump reads as loss, or as old messages" {
     is Counts { restarts: 0, too_late: 26, duplicates: 64, .. }
 }
 
+test "a reboot within max_behind has its first losses hidden, and its clock's step is delay" {
+  before = numbers(0, 90).map(number => (number, 30))
+  after = numbers(0, 2_000).map(number => (number, 10_030))
+  total = timed_total(before + after)
+  expect total is Counts { restarts: 0, duplicates: 64, too_late: 26, .. }
+  expect total is Counts { overdue: 910, dropouts: 1, max_dropout: 910, max_jitter: 625ms, .. }
+
+  lossy = after[..40] + after[50..]
+  expect timed_total(before + lossy).lost == 0
+
+  // A new meter finds the truth, and so does this one if the sender's new numbers are a huge jump.
+  expect timed_total(lossy) is Counts { lost: 10, overdue: 0, .. }
+  expect timed_total(before + lossy.map(((number, transit)) => (40_000 + number, transit)))
+    is Counts { restarts: 1, lost: 10, overdue: 0, .. }
+}
+
 test "one wrong number that isn't a huge jump makes the numbers that it skips lost" {
   sequences = numbers(0, 100) + [2_100] + numbers(100, 3_000)
   expect total_of(sequences) is Counts { restarts: 1, lost: 2_000, .. }
