@@ -57,6 +57,8 @@ The two times are Durations since any fixed origins, such as a media timestamp a
 
 In a `change`, `pending`, `held`, `open_losses` and `open_misses` can be negative, and each `max_` field is the largest since the last report, or zero. Only higher numbers move the window, so holes stay pending while the sender is silent, unless you settle them.
 
+**A change's `loss_rate()` and `miss_rate()` aren't the rates for that stretch of time.** A hole is lost up to a window later than its neighbors are received, so they can be in different reports. Record 0 to 999 without 990, report, settle and report again: both rates are 1 in the second change, and 0.001 in the total. So for an alarm, use the total's rates, or add up changes until they have many windows of messages. If it's time to settle, do that before you report.
+
 ## Settling
 With the default window, a sensor that sends once a second shows its losses about a minute late, and a call that's on hold doesn't show its last ones until it resumes. `settle` shows them now:
 

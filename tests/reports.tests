@@ -1,5 +1,5 @@
-import linkmeter { Counts, Meter, Report }
-import ./helpers { deliver, meter_after }
+import linkmeter { Counts, Meter, Options, Report }
+import ./helpers { deliver, meter_after, numbers }
 
 test "the first report's change is its total" {
   var meter = meter_after([0, 3, 1, 1])
@@ -34,6 +34,20 @@ test "finishing settles the pending holes" {
   report = meter.finish()
   expect report.total is Counts { expected: 5, received: 3, pending: 0, lost: 2, .. }
   expect report.change is Counts { expected: 0, received: 0, pending: -2, lost: 2, .. }
+}
+
+test "a change's rates can be 1 on a good link, since a hole is lost after its neighbors came" {
+  sequences = numbers(0, 990) + numbers(991, 1_000)
+  var meter = meter_after(sequences, Options {})
+  expect meter.report().change.loss_rate() == 0.0
+  _ = meter.settle()
+  report = meter.report()
+  expect report.change.loss_rate() == 1.0 and report.change.miss_rate() == 1.0
+  expect report.total.loss_rate() == 0.001 and report.total.miss_rate() == 0.001
+
+  var settled_first = meter_after(sequences, Options {})
+  _ = settled_first.settle()
+  expect settled_first.report().change.loss_rate() == 0.001
 }
 
 expect Meter.new().finish().total == Counts {}
