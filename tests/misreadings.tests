@@ -1,7 +1,7 @@
 // Numbers alone can't always tell what happened. These are the limits that README.md and NOTES.md
 // give.
 
-import linkmeter { Counts, Options }
+import linkmeter { Counts, Meter, Options }
 import ./helpers { numbers, playout, timed_total, total_of }
 
 test "two stale numbers in a row read as a restart, unless max_behind covers them" {
@@ -69,6 +69,24 @@ test "a copy from just below a return makes the numbers between them lost" {
 
 test "a run's first messages are on time, however much quicker the later ones are" {
   expect timed_total([(0, 900), (1, 900), (2, 30)]) is Counts { overdue: 0, max_delay: 0s, .. }
+}
+
+// Returns the totals of a perfect link, when message 500 of 3,000 is stamped this much too late.
+fn total_with_wrong_stamp(error: Duration, options: Options = playout) -> Counts {
+  var meter = Meter.new(options)
+  for number in 0..3_000 {
+    sent = number * 20ms
+    _ = meter.record(number, if number == 500 { sent + error } else { sent }, sent + 30ms)
+  }
+
+  meter.finish().total
+}
+
+test "one send time that's too far in the future makes a dropout of up to two blocks" {
+  expect total_with_wrong_stamp(each(1s, 1h))
+    is Counts { overdue: 999, dropouts: 1, max_dropout: 999, .. }
+  expect total_with_wrong_stamp(1s, Options { ..playout, baseline_span: 50 }).overdue == 99
+  expect total_with_wrong_stamp(1h, Options { ..playout, baseline_age: 1s }).overdue == 550
 }
 
 test "a number that's too late stays lost, even if it met the deadline" {
