@@ -102,6 +102,10 @@ Messages that were dropped above the highest number aren't holes yet, so settlin
 
 A huge jump is taken for a restart if the number after it follows, and otherwise for a stray. So set `max_behind` above the worst lateness that you expect, and `max_ahead` above the longest outage. Their sum has to be less than `modulus`, so for an 8-bit number you might write `Options { modulus: 256, window: 32, max_behind: 64, max_ahead: 127 }`.
 
+**With few sequence numbers, an old one can look new, and a long outage can look like copies.** No options cure that, so use wider numbers if you can, or drop stale messages by their send times before you record them.
+- A replay has to begin less than `modulus - max_ahead` behind the highest number, or `modulus - max_behind` if that's smaller. So it can be 62,535 numbers old with the defaults, but only 128 with those 8-bit options, which is about 2.5 s at 50 messages a second. An older one can look new, and what it seems to skip is lost. With those options, 0 to 999, copies of 850 and 851, and then 1000 to 1499 give 106 lost and a restart.
+- An outage of `modulus - max_behind - 1` messages or more wraps around, which is 191 with those options. The numbers after it can read as copies or as too late, and whole laps aren't counted. 0 to 999 and then 1200 to 1499 give no loss and no restart, but 32 duplicates and 24 too late.
+
 ## Overdue messages and dropouts
 A message that misses its turn to be played is as bad as a lost one. To count those, set `deadline` to the length of your playout buffer:
 
@@ -225,7 +229,7 @@ rules.stet, history.stet and baseline.stet have the exact words for one call, an
 ## What's only tested
 - Whole streams, in which every field of every report is compared with a model that remembers every message.
 - That the meter finds just the losses and copies that a made-up link made, when its delays fit in the window.
-- That a replay of old messages adds no losses, if it's one unbroken stretch that stops short of the window, and the live numbers then carry on where they stopped.
+- That a replay of old messages adds no losses, if it's one unbroken stretch that's no older than [Options](#options) allows and stops short of the window, and the live numbers then carry on where they stopped.
 - That if no message arrives behind its run's highest number, the totals after `finish` are the same however often the meter was settled.
 - That it goes on measuring after a restart, on a link that swaps pairs or follows each message with copies.
 - That it finds just the dropouts that a listener would hear on a made-up link.

@@ -48,6 +48,54 @@ test "one wrong number that isn't a huge jump makes the numbers that it skips lo
   expect total_of(sequences) is Counts { restarts: 1, lost: 2_000, .. }
 }
 
+const eight_bit = Options { modulus: 256, window: 32, max_behind: 64, max_ahead: 127 }
+
+fn wrapped_total(sent: [Int], options: Options) -> Counts {
+  total_of(sent.map(number => number % options.modulus), options)
+}
+
+test "with few sequence numbers, an old one can look new" {
+  sent = numbers(0, 1_000) + [850, 851] + numbers(1_000, 1_500)
+  expect wrapped_total(sent, eight_bit) is Counts { lost: 106, restarts: 1, .. }
+  expect wrapped_total(sent, Options {}).lost == 0
+}
+
+// Returns the losses when length messages are replayed, from age behind the highest number, and
+// then count live ones follow.
+fn lost_to_replay(age: Int, length: Int, count: Int, options: Options) -> Int {
+  replay = numbers(0, length)
+  wrapped_total(numbers(0, age + 1) + replay + numbers(age + 1, age + 1 + count), options).lost
+}
+
+test "a replay can be 62,535 numbers old with the defaults, and 128 with 8-bit numbers" {
+  (options, oldest) = each((Options {}, 62_535), (eight_bit, 128))
+  expect lost_to_replay(oldest, 2, 500, options) == 0
+  expect lost_to_replay(oldest + 1, 2, 500, options) == options.max_ahead - 1
+}
+
+test "a replay that's young enough adds no losses, whatever the limits are" {
+  (window, max_ahead) = (each(1..=4), each(1..=7))
+  options = Options { modulus: 16, window, max_behind: each(4..=8), max_ahead }
+  for age in window..options.modulus - max(max_ahead, options.max_behind) {
+    for length in 1..=age - window + 1 {
+      for count in [1, 2, 20] { expect lost_to_replay(age, length, count, options) == 0 }
+    }
+  }
+}
+
+test "with few sequence numbers, a long outage can look like copies" {
+  expect wrapped_total(numbers(0, 1_000) + numbers(1_200, 1_500), eight_bit)
+    is Counts { lost: 0, restarts: 0, duplicates: 32, too_late: 24, .. }
+
+  totals = [190, 191, 260].map(outage => {
+    wrapped_total(numbers(0, 1_000) + numbers(1_000 + outage, 1_500), eight_bit)
+  })
+
+  expect totals[0] is Counts { lost: 0, restarts: 1, .. }
+  expect totals[1] is Counts { lost: 0, restarts: 0, .. }
+  expect totals[2] is Counts { lost: 4, restarts: 0, .. }
+}
+
 test "a real outage that ends near the mark is hidden" {
   up_to_the_outage = numbers(40_000, 65_536) + numbers(0, 500)
   expect total_of([1_000] + up_to_the_outage + [1_001]) is Counts { lost: 0, restarts: 1, .. }
