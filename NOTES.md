@@ -1,11 +1,11 @@
 # Notes
 
 ## Open questions about the spec
-- What is a message whose hole `settle` has already made lost, if its number is still in the window? The ticket says that the hole is lost "just as if it had left the window", but also that "a late message in the window still counts as reordered". Receiving it would take back a loss, against rule 3. So it's too late, and only a hole that's still pending can be filled.
+None.
 
 ## Rules that must always hold
 1. Every number in the observed range is exactly one of received, pending or lost. Every message is exactly one of received, a duplicate, too late, a stray or held.
-2. A late message inside the window fills its hole and counts as reordered, unless `settle` has made that hole lost. No number is received twice in a run.
+2. A late message inside the window fills its hole and counts as reordered, unless `settle` has made that hole lost. A message for a settled hole is too late, and its number stays lost. No number is received twice in a run.
 3. A number isn't called lost until it leaves the window, its run ends or `settle` is called, and a loss is never taken back.
 4. A restart is counted exactly when the number after a held jump arrives. Neither a restart nor a return counts the numbers that it skips as lost.
 5. The changes in all the reports add up to the totals, so nothing is reported twice or missed.
