@@ -145,7 +145,7 @@ A number is *missed* if it's lost or was received overdue, and `miss_rate()` is 
 These are the limits:
 - A run's first messages may be judged too kindly, since a quicker one may not have come yet. The very first is always on time.
 - A lasting rise in transit is forgiven within two blocks.
-- One send time that's too far in the future makes a long false dropout. That message seems to be the quickest, so the rest of its block and all of the next can be overdue. With an 80 ms deadline and a message every 20 ms, one that was a second ahead gave 999. The age is little help, since blocks don't age until the send times catch up. If a send time can't be right, pass your best estimate in its place. A smaller `baseline_span` shortens the dropout, but forgives a real rise sooner too.
+- One send time that's too far in the future makes a long false dropout. That message seems to be the quickest, so the rest of its block and all of the next can be overdue. With an 80 ms deadline and a message every 20 ms, one that was a second ahead gave 999. The age is little help, since a block that it begins doesn't age until the send times catch up. If a send time can't be right, pass your best estimate in its place. A smaller `baseline_span` shortens the dropout, but forgives a real rise sooner too.
 - A number that's too late stays lost, even if it met the deadline. So make `window` cover your playout buffer, and wait at least that long before you settle.
 
 ### Choosing the age
