@@ -2,83 +2,88 @@
 
 import linkmeter { Counts, Meter, Options }
 import random
-import ./helpers { playout, small, without_delays }
-
-// A message's number, send time and transit time.
-type Message = (Int, Duration, Duration)
-
-// The totals after finishing, and the numbers that were counted as overdue when they arrived.
-data Verdict { total: Counts, overdue: List<Int> }
-
-fn judge(messages: [Message], options: Options = playout) -> Verdict {
-  var meter = Meter.new(options), overdue = List<Int>()
-  for (sequence, sent, transit) in messages {
-    _ = meter.record(sequence, sent, sent + transit)
-    if meter.report().change.overdue > 0 { overdue.push(sequence) }
-  }
-
-  total = meter.finish().total
-  expect total.overdue == overdue.size
-  Verdict { total, overdue }
-}
+import ./helpers { overdue_among, playout, small, timed, timed_total, without_delays }
 
 expect Meter.new(Options { baseline_age: 0s }) fails :no_baseline_age
 
 test "a message that's sent more than an age after its block's first begins the next" {
-  before = [(0, 0s, 30ms), (1, 60s, 130ms), (2, 61s, 130ms)]
-  expect judge(before[..] + [(3, 122s, 130ms)]).overdue == [1, 2]
-  expect judge(before[..] + [(3, 121s, 130ms)]).overdue == [1, 2, 3]
+  before = [timed(0, 30ms, sent: 0s), timed(1, 130ms, sent: 60s), timed(2, 130ms, sent: 61s)]
+  expect overdue_among(before[..] + [timed(3, 130ms, sent: 122s)]) == [1, 2]
+  expect overdue_among(before[..] + [timed(3, 130ms, sent: 121s)]) == [1, 2, 3]
 }
 
 test "a block that follows a full one is aged from its own first message" {
-  messages = [(0, 0s, 30ms), (1, 1s, 30ms), (2, 2s, 130ms), (3, 63s, 130ms)]
-  expect judge(messages, Options { ..playout, baseline_span: 2 }).overdue == [2]
+  messages = [
+    timed(0, 30ms, sent: 0s),
+    timed(1, 30ms, sent: 1s),
+    timed(2, 130ms, sent: 2s),
+    timed(3, 130ms, sent: 63s),
+  ]
+  expect overdue_among(messages, Options { ..playout, baseline_span: 2 }) == [2]
 }
 
 test "after more than two ages it begins afresh, even if the block was full" {
   options = Options { ..playout, baseline_span: each(1, 500) }
-  expect judge([(0, 0s, 30ms), (1, 120s, 130ms)], options).overdue == [1]
+  expect overdue_among([timed(0, 30ms, sent: 0s), timed(1, 130ms, sent: 120s)], options) == [1]
 
-  later = [(0, 0s, 30ms), (1, 120s + 1us, 130ms)]
-  expect judge(later, options).total is Counts { on_time: 2, max_delay: 0s, .. }
-  expect judge(later, Options { ..options, baseline_age: 10m }).overdue == [1]
+  later = [timed(0, 30ms, sent: 0s), timed(1, 130ms, sent: 120s + 1us)]
+  expect timed_total(later, options) is Counts { on_time: 2, max_delay: 0s, .. }
+  expect overdue_among(later, Options { ..options, baseline_age: 10m }) == [1]
 }
 
-test "an arrival time ends no block" { expect judge([(0, 0s, 30ms), (1, 1s, 300s)]).overdue == [1] }
+test "an arrival time ends no block" {
+  expect overdue_among([timed(0, 30ms, sent: 0s), timed(1, 300s, sent: 1s)]) == [1]
+}
 
 test "a message joins the block however much earlier it was sent" {
-  verdict = judge([(0, 0s, 30ms), (2, 200s, 40ms), (1, 1s, 200s)])
-  expect verdict.overdue == [1] and verdict.total.max_delay == 199_960ms
+  messages = [timed(0, 30ms, sent: 0s), timed(2, 40ms, sent: 200s), timed(1, 200s, sent: 1s)]
+  expect overdue_among(messages) == [1] and timed_total(messages).max_delay == 199_960ms
 }
 
 test "a message that isn't received ends no block" {
-  verdict = judge([(0, 0s, 30ms), (0, 500s, 30ms), (40_000, 500s, 30ms), (1, 1s, 130ms)])
-  expect verdict.overdue == [1] and verdict.total is Counts { duplicates: 1, strays: 1, .. }
+  messages = [
+    timed(0, 30ms, sent: 0s),
+    timed(0, 30ms, sent: 500s),
+    timed(40_000, 30ms, sent: 500s),
+    timed(1, 130ms, sent: 1s),
+  ]
+  expect overdue_among(messages) == [1]
+    and timed_total(messages) is Counts { duplicates: 1, strays: 1, .. }
 
-  stale = judge([(100, 0s, 30ms), (10, 500s, 30ms), (101, 1s, 130ms)])
-  expect stale.overdue == [101] and stale.total.too_late == 1
+  stale = [timed(100, 30ms, sent: 0s), timed(10, 30ms, sent: 500s), timed(101, 130ms, sent: 1s)]
+  expect overdue_among(stale) == [101] and timed_total(stale).too_late == 1
 }
 
 test "beginning afresh doesn't end the run or a dropout, and leaves jitter alone" {
-  verdict = judge([(0, 0s, 30ms), (1, 1s, 130ms), (3, 200s, 190ms), (4, 201s, 271ms)])
-  expect verdict.overdue == [1, 4]
-  expect verdict.total is Counts { restarts: 0, expected: 5, lost: 1, .. }
-  expect verdict.total is Counts { dropouts: 2, dropout_misses: 3, max_dropout: 2, .. }
-  expect verdict.total is Counts { max_delay: 100ms, max_jitter: 14_071us, .. }
+  messages = [
+    timed(0, 30ms, sent: 0s),
+    timed(1, 130ms, sent: 1s),
+    timed(3, 190ms, sent: 200s),
+    timed(4, 271ms, sent: 201s),
+  ]
+  expect overdue_among(messages) == [1, 4]
+  total = timed_total(messages)
+  expect total is Counts { restarts: 0, expected: 5, lost: 1, .. }
+  expect total is Counts { dropouts: 2, dropout_misses: 3, max_dropout: 2, .. }
+  expect total is Counts { max_delay: 100ms, max_jitter: 14_071us, .. }
 }
 
 test "a confirmed jump has its first copy's send time" {
-  before = [(0, 0s, 30ms), (40_000, 1_000s, 30ms), (40_000, 1_100s, 30ms)]
-  expect judge(before[..] + [(40_001, 1_121s, 130ms)]).total
+  before = [
+    timed(0, 30ms, sent: 0s),
+    timed(40_000, 30ms, sent: 1_000s),
+    timed(40_000, 30ms, sent: 1_100s),
+  ]
+  expect timed_total(before[..] + [timed(40_001, 130ms, sent: 1_121s)])
     is Counts { restarts: 1, duplicates: 1, overdue: 0, .. }
-  expect judge(before[..] + [(40_001, 1_120s, 130ms)]).overdue == [40_001]
+  expect overdue_among(before[..] + [timed(40_001, 130ms, sent: 1_120s)]) == [40_001]
 }
 
 test "ages are compared exactly, even beyond the longest Duration" {
   longest = (1 << 60) * 1us
-  messages = [(0, -longest, 0s), (1, longest - 1s, 1s)]
-  expect judge(messages, Options { ..playout, baseline_age: longest - 500ms }).overdue == [1]
-  expect judge(messages, Options { ..playout, baseline_age: longest - 501ms }).overdue == []
+  messages = [timed(0, 0s, sent: -longest), timed(1, 1s, sent: longest - 1s)]
+  expect overdue_among(messages, Options { ..playout, baseline_age: longest - 500ms }) == [1]
+  expect overdue_among(messages, Options { ..playout, baseline_age: longest - 501ms }) == []
 }
 
 test "the age changes no outcome, and no count but those of delay and dropouts" (seed: Int) {

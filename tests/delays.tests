@@ -1,24 +1,12 @@
 import linkmeter { Counts, Meter, Options }
 import random
-import ./helpers { playout, send_timed, small, timed_total, without_delays }
-
-// Returns the numbers of the messages that were counted as overdue when they arrived.
-fn overdue_among(messages: [(Int, Int)], options: Options = playout) -> List<Int> {
-  var meter = Meter.new(options), overdue = List<Int>()
-  for message in messages {
-    send_timed(edit meter, [message])
-    if meter.report().change.overdue > 0 { overdue.push(message.0) }
-  }
-
-  expect meter.finish().total.overdue == overdue.size
-  overdue
-}
+import ./helpers { overdue_among, playout, send_timed, small, timed, timed_total, without_delays }
 
 expect Meter.new(Options { deadline: -1us }) fails :negative_deadline
 expect Meter.new(Options { baseline_span: 0 }) fails :no_baseline_span
 
 test "a message is overdue only if its delay is more than the deadline" {
-  messages = [(0, 30), (1, 110), (2, 111), (4, 30)]
+  messages = [timed(0, 30ms), timed(1, 110ms), timed(2, 111ms), timed(4, 30ms)]
   expect timed_total(messages)
     is Counts { on_time: 3, overdue: 1, max_delay: 81ms, lost: 1, single_losses: 1, .. }
   expect timed_total(messages, Options { deadline: 0s }).overdue == 2
@@ -26,14 +14,14 @@ test "a message is overdue only if its delay is more than the deadline" {
 }
 
 test "delay is measured from the quickest message so far, even if the clocks disagree" {
-  offset = each(0, -1_200)
-  messages = [(0, 200 + offset), (1, 30 + offset), (2, 200 + offset)]
+  offset = each(0s, -1_200ms)
+  messages = [timed(0, 200ms + offset), timed(1, 30ms + offset), timed(2, 200ms + offset)]
   expect overdue_among(messages) == [2]
   expect timed_total(messages) is Counts { max_delay: 170ms, dropouts: 1, dropout_misses: 1, .. }
 }
 
 test "a lasting rise in transit is forgiven within two blocks" {
-  messages = List.filled_by(8, number => (number, if number < 3 { 30 } else { 150 }))
+  messages = List.filled_by(8, number => timed(number, if number < 3 { 30ms } else { 150ms }))
   expect overdue_among(messages, Options { ..playout, baseline_span: 2 }) == [3, 4, 5]
   expect overdue_among(messages, Options { ..playout, baseline_span: 1 }) == [3]
   expect overdue_among(messages) == [3, 4, 5, 6, 7]
@@ -41,7 +29,15 @@ test "a lasting rise in transit is forgiven within two blocks" {
 }
 
 test "duplicates, strays and messages that are too late have no delay, and set no baseline" {
-  messages = [(10, 100), (10, 0), (5, 0), (30_000, 0), (11, 150), (11, 900), (8, 300)]
+  messages = [
+    timed(10, 100ms),
+    timed(10, 0ms),
+    timed(5, 0ms),
+    timed(30_000, 0ms),
+    timed(11, 150ms),
+    timed(11, 900ms),
+    timed(8, 300ms),
+  ]
   total = timed_total(messages, Options { ..playout, window: 4 })
   expect total is Counts { duplicates: 2, too_late: 1, strays: 1, lost: 1, .. }
   expect total is Counts { on_time: 2, overdue: 1, max_delay: 200ms, .. }
@@ -49,15 +45,20 @@ test "duplicates, strays and messages that are too late have no delay, and set n
 }
 
 test "nor do they take a place in a block" {
-  messages = [(10, 30), (each(10, 5, 30_000), 150), (11, 150)]
+  messages = [timed(10, 30ms), timed(each(10, 5, 30_000), 150ms), timed(11, 150ms)]
   expect overdue_among(messages, Options { ..playout, window: 4, baseline_span: 1 }) == [11]
 }
 
 test "a jump counts once it's confirmed, as its run's first message, with its first copy's times" {
   var meter = Meter.new(playout)
-  send_timed(edit meter, [(0, 30), (1, 130), (40_000, 5_000), (40_000, 5_100)])
+  send_timed(edit meter, [
+    timed(0, 30ms),
+    timed(1, 130ms),
+    timed(40_000, 5_000ms),
+    timed(40_000, 5_100ms),
+  ])
   expect meter.report().total is Counts { on_time: 1, overdue: 1, held: 1, open_misses: 1, .. }
-  send_timed(edit meter, [(40_001, 5_090), (40_002, 5_010)])
+  send_timed(edit meter, [timed(40_001, 5_090ms), timed(40_002, 5_010ms)])
   last = meter.finish()
   expect last.total is Counts { restarts: 1, on_time: 3, overdue: 2, max_delay: 100ms, .. }
   expect last.total is Counts { dropouts: 2, dropout_misses: 2, .. }
@@ -65,8 +66,8 @@ test "a jump counts once it's confirmed, as its run's first message, with its fi
 }
 
 test "a return begins the blocks afresh" {
-  before = [(1_000, 30), (500, 9_000), (501, 9_100)]
-  messages = before[..] + [(1_002, 9_200), (1_001, 9_300), (1_003, 9_200)]
+  before = [timed(1_000, 30ms), timed(500, 9_000ms), timed(501, 9_100ms)]
+  messages = before[..] + [timed(1_002, 9_200ms), timed(1_001, 9_300ms), timed(1_003, 9_200ms)]
   expect overdue_among(messages) == [501, 1_001]
   expect timed_total(messages) is Counts { max_delay: 100ms, dropouts: 2, dropout_misses: 2, .. }
 }
@@ -83,14 +84,14 @@ test "clocks that drift apart make nothing overdue in an hour" {
 
 test "the deadline and the span change no outcome, and no other count" (seed: Int) {
   options = Options { ..small, deadline: each(0s, 40ms), baseline_span: each(1, 7) }
-  var rng = random.new(seed), plain = Meter.new(small), timed = Meter.new(options), sequence = 0
+  var rng = random.new(seed), plain = Meter.new(small), strict = Meter.new(options), sequence = 0
   for _ in 0..200 {
     step = if rng.below(10) == 0 { rng.below(256) } else { rng.below(7) - 2 }
     sequence = (sequence + step).floor_mod(small.modulus)
     transit = rng.below(100) * 1ms
-    expect timed.record(sequence, 0s, transit) == plain.record(sequence, 0s, transit)
-    expect without_delays(timed.report().change) == without_delays(plain.report().change)
+    expect strict.record(sequence, 0s, transit) == plain.record(sequence, 0s, transit)
+    expect without_delays(strict.report().change) == without_delays(plain.report().change)
   }
 
-  expect without_delays(timed.finish().total) == without_delays(plain.finish().total)
+  expect without_delays(strict.finish().total) == without_delays(plain.finish().total)
 }

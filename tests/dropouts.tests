@@ -1,10 +1,10 @@
 import linkmeter { Counts, Meter, Options }
-import ./helpers { playout, send_timed, timed_total }
+import ./helpers { playout, send_timed, timed, timed_total }
 
 expect Counts {}.miss_rate() is none and Counts {}.mean_dropout() is none
 
 test "lost and overdue numbers in a row are one dropout" {
-  messages = [(0, 30), (1, 110), (2, 111), (4, 30)]
+  messages = [timed(0, 30ms), timed(1, 110ms), timed(2, 111ms), timed(4, 30ms)]
   total = timed_total(messages)
   expect total is Counts { dropouts: 1, dropout_misses: 2, .. } and total.miss_rate() == 0.4
   expect timed_total(messages, Options { deadline: 0s })
@@ -14,15 +14,15 @@ test "lost and overdue numbers in a row are one dropout" {
 
 test "a dropout is counted whole, when the on-time number after it leaves the window" {
   var meter = Meter.new(Options { ..playout, window: 4 })
-  send_timed(edit meter, [(0, 30), (1, 130), (4, 30), (3, 130)])
+  send_timed(edit meter, [timed(0, 30ms), timed(1, 130ms), timed(4, 30ms), timed(3, 130ms)])
   expect meter.report().total
     is Counts { overdue: 2, reordered: 1, pending: 1, open_misses: 2, dropouts: 0, .. }
 
-  send_timed(edit meter, [(7, 30)])
+  send_timed(edit meter, [timed(7, 30ms)])
   expect meter.report().total
     is Counts { lost: 1, single_losses: 1, open_misses: 3, dropouts: 0, .. }
 
-  send_timed(edit meter, [(8, 30)])
+  send_timed(edit meter, [timed(8, 30ms)])
   expect meter.report().change
     is Counts { dropouts: 1, dropout_misses: 3, max_dropout: 3, open_misses: -3, max_delay: 0s, .. }
 
@@ -32,22 +32,28 @@ test "a dropout is counted whole, when the on-time number after it leaves the wi
 }
 
 test "a late arrival that's on time splits what would have been a dropout" {
-  expect timed_total([(0, 30), (1, 130), (3, 130), (2, 30)])
+  expect timed_total([timed(0, 30ms), timed(1, 130ms), timed(3, 130ms), timed(2, 30ms)])
     is Counts { dropouts: 2, max_dropout: 1, .. }
 }
 
 test "a dropout spans the wrap, and a gap that's wider than the window" {
-  total = timed_total([(65_534, 30), (65_535, 130), (2_000, 130), (2_001, 30)])
+  total = timed_total([
+    timed(65_534, 30ms),
+    timed(65_535, 130ms),
+    timed(2_000, 130ms),
+    timed(2_001, 30ms),
+  ])
   expect total is Counts { overdue: 2, bursts: 1, burst_losses: 2_000, .. }
   expect total is Counts { dropouts: 1, dropout_misses: 2_002, .. }
 }
 
 test "a dropout that ends one run isn't joined to one that begins the next" {
-  expect timed_total([(0, 30), (1, 130), (40_000, 30), (40_001, 30), (39_999, 130)])
-    is Counts { restarts: 1, dropouts: 2, max_dropout: 1, .. }
+  first = [timed(0, 30ms), timed(1, 130ms)]
+  second = [timed(40_000, 30ms), timed(40_001, 30ms), timed(39_999, 130ms)]
+  expect timed_total(first[..] + second) is Counts { restarts: 1, dropouts: 2, max_dropout: 1, .. }
 }
 
 test "the example of a deadline in README.md gives what it says" {
-  expect timed_total([(0, 30), (4, 30), (1, 110), (2, 111)])
+  expect timed_total([timed(0, 30ms), timed(4, 30ms), timed(1, 110ms), timed(2, 111ms)])
     is Counts { overdue: 1, lost: 1, max_delay: 81ms, dropouts: 1, max_dropout: 2, .. }
 }

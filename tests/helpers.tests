@@ -21,18 +21,40 @@ pub fn total_of(sequences: [Int], options: Options = Options {}) -> Counts {
 
 pub const playout = Options { deadline: 80ms }
 
-// Each message is its number, and its transit time in milliseconds. They're sent 20 ms apart.
-pub fn send_timed(edit meter: Meter, messages: [(Int, Int)]) {
-  for (sequence, transit) in messages {
-    _ = meter.record(sequence, sequence * 20ms, sequence * 20ms + transit * 1ms)
-  }
+// A message whose times matter. It arrives at sent + transit.
+pub data Message { sequence: Int, sent: Duration, transit: Duration }
+
+// Unless they're given a send time, messages are sent 20 ms apart, in the order of their numbers.
+pub fn timed(sequence: Int, transit: Duration, sent: Duration? = none) -> Message {
+  Message { sequence, sent: sent else (sequence * 20ms), transit }
+}
+
+pub fn deliver_timed(edit meter: Meter, message: Message) -> Outcome {
+  meter.record(message.sequence, message.sent, message.sent + message.transit)
+}
+
+pub fn send_timed(edit meter: Meter, messages: [Message]) {
+  for message in messages { _ = deliver_timed(edit meter, message) }
 }
 
 // Returns the totals after sending those messages and finishing.
-pub fn timed_total(messages: [(Int, Int)], options: Options = playout) -> Counts {
+pub fn timed_total(messages: [Message], options: Options = playout) -> Counts {
   var meter = Meter.new(options)
   send_timed(edit meter, messages)
   meter.finish().total
+}
+
+// Returns the numbers of the messages that were counted as overdue when they arrived.
+pub fn overdue_among(messages: [Message], options: Options = playout) -> List<Int> {
+  var meter = Meter.new(options), overdue = List<Int>()
+  for message in messages {
+    _ = deliver_timed(edit meter, message)
+    if meter.report().change.overdue > 0 { overdue.push(message.sequence) }
+  }
+
+  total = meter.finish().total
+  expect total.overdue == overdue.size and total == timed_total(messages, options)
+  overdue
 }
 
 pub fn without_delays(counts: Counts) -> Counts {

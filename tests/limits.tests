@@ -1,5 +1,5 @@
 import linkmeter { Counts, Options }
-import ./helpers { deliver, meter_after, playout, timed_total, total_of }
+import ./helpers { deliver, meter_after, playout, timed, timed_total, total_of }
 
 test "the largest jumps of a 32-bit number are counted without visiting them" {
   modulus = 1 << 32
@@ -33,7 +33,10 @@ test "a dropout across the largest jumps is counted without visiting them" {
   // The messages are stamped up to three years apart, and the first has to stay in the baseline.
   one_block = Options { ..playout, baseline_span: Int.max_value(), baseline_age: 100_000h }
   options = Options { ..one_block, modulus, max_ahead: step }
-  messages = List.filled_by(1_001, nth => (nth * step % modulus, if nth == 0 { 30 } else { 130 }))
+  messages = List.filled_by(1_001, nth => {
+    timed(nth * step % modulus, if nth == 0 { 30ms } else { 130ms })
+  })
+
   total = timed_total(messages, options)
   expect total.overdue == 1_000 and total.dropouts == 1 and total.max_dropout == 1_000 * step
 }

@@ -2,7 +2,7 @@
 // give.
 
 import linkmeter { Counts, Meter, Options }
-import ./helpers { numbers, playout, timed_total, total_of }
+import ./helpers { numbers, playout, timed, timed_total, total_of }
 
 test "two stale numbers in a row read as a restart, unless max_behind covers them" {
   stale_pair = [1_000, 1_001, 800, 801, 1_002]
@@ -28,8 +28,8 @@ test "a restart that isn't a huge jump reads as loss, or as old messages" {
 }
 
 test "a reboot within max_behind has its first losses hidden, and its clock's step is delay" {
-  before = numbers(0, 90).map(number => (number, 30))
-  after = numbers(0, 2_000).map(number => (number, 10_030))
+  before = numbers(0, 90).map(number => timed(number, 30ms))
+  after = numbers(0, 2_000).map(number => timed(number, 10_030ms))
   total = timed_total(before + after)
   expect total is Counts { restarts: 0, duplicates: 64, too_late: 26, .. }
   expect total is Counts { overdue: 910, dropouts: 1, max_dropout: 910, max_jitter: 625ms, .. }
@@ -39,8 +39,8 @@ test "a reboot within max_behind has its first losses hidden, and its clock's st
 
   // A new meter finds the truth, and so does this one if the sender's new numbers are a huge jump.
   expect timed_total(lossy) is Counts { lost: 10, overdue: 0, .. }
-  expect timed_total(before + lossy.map(((number, transit)) => (40_000 + number, transit)))
-    is Counts { restarts: 1, lost: 10, overdue: 0, .. }
+  renumbered = lossy.map(message => timed(40_000 + message.sequence, message.transit))
+  expect timed_total(before + renumbered) is Counts { restarts: 1, lost: 10, overdue: 0, .. }
 }
 
 test "one wrong number that isn't a huge jump makes the numbers that it skips lost" {
@@ -116,7 +116,8 @@ test "a copy from just below a return makes the numbers between them lost" {
 }
 
 test "a run's first messages are on time, however much quicker the later ones are" {
-  expect timed_total([(0, 900), (1, 900), (2, 30)]) is Counts { overdue: 0, max_delay: 0s, .. }
+  expect timed_total([timed(0, 900ms), timed(1, 900ms), timed(2, 30ms)])
+    is Counts { overdue: 0, max_delay: 0s, .. }
 }
 
 // Returns the totals of a perfect link, when message 500 of 3,000 is stamped this much too late.
@@ -138,6 +139,7 @@ test "one send time that's too far in the future makes a dropout of up to two bl
 }
 
 test "a number that's too late stays lost, even if it met the deadline" {
-  expect timed_total([(0, 30), (2, 30), (3, 30), (1, 80)], Options { ..playout, window: 2 })
+  messages = [timed(0, 30ms), timed(2, 30ms), timed(3, 30ms), timed(1, 80ms)]
+  expect timed_total(messages, Options { ..playout, window: 2 })
     is Counts { too_late: 1, lost: 1, dropouts: 1, .. }
 }

@@ -1,6 +1,8 @@
 import linkmeter { Counts, Meter, Options, Report }
 import random
-import ./helpers { deliver, meter_after, numbers, playout, send_timed, small, without_delays }
+import ./helpers {
+  deliver, meter_after, numbers, playout, send_timed, small, timed, without_delays,
+}
 
 test "settling loses the pending holes, and counts their burst and dropout" {
   var meter = meter_after(numbers(0, 17) + numbers(20, 30), Options {})
@@ -33,11 +35,11 @@ test "a burst that's partly behind the window is counted whole, in the next repo
 
 test "a dropout that reaches the highest number stays open" {
   var meter = Meter.new(playout)
-  send_timed(edit meter, [(0, 30), (2, 130)])
+  send_timed(edit meter, [timed(0, 30ms), timed(2, 130ms)])
   expect meter.settle() == 1
   expect meter.totals() is Counts { single_losses: 1, dropouts: 0, open_misses: 2, .. }
 
-  send_timed(edit meter, [(4, 130), (5, 30)])
+  send_timed(edit meter, [timed(4, 130ms), timed(5, 30ms)])
   expect meter.settle() == 1
   expect meter.totals()
     is Counts { overdue: 2, single_losses: 2, dropouts: 1, dropout_misses: 4, open_misses: 0, .. }
@@ -83,9 +85,9 @@ test "a message for a settled hole is too late, and its number stays lost" {
 
 test "an open dropout can be ended by a hole that's filled after settling" {
   var meter = Meter.new(playout)
-  send_timed(edit meter, [(0, 30), (2, 130)])
+  send_timed(edit meter, [timed(0, 30ms), timed(2, 130ms)])
   _ = meter.settle()
-  send_timed(edit meter, [(4, 130), (3, 30)])
+  send_timed(edit meter, [timed(4, 130ms), timed(3, 30ms)])
   expect meter.settle() == 0
   expect meter.totals() is Counts { dropouts: 1, dropout_misses: 2, open_misses: 1, .. }
 }
@@ -138,14 +140,14 @@ test "if nothing arrives behind the highest number, settling doesn't change the 
 }
 
 test "the deadline changes nothing that settling counts but dropouts" (seed: Int) {
-  var plain = Meter.new(small), timed = Meter.new(Options { ..small, deadline: 40ms })
+  var plain = Meter.new(small), strict = Meter.new(Options { ..small, deadline: 40ms })
   var rng = random.new(seed), sequence = 0
   for _ in 0..200 {
     sequence = (sequence + rough_step(edit rng)).floor_mod(small.modulus)
     transit = rng.below(100) * 1ms
-    expect timed.record(sequence, 0s, transit) == plain.record(sequence, 0s, transit)
-    if rng.below(4) == 0 { expect timed.settle() == plain.settle() }
-    expect without_delays(timed.report().change) == without_delays(plain.report().change)
+    expect strict.record(sequence, 0s, transit) == plain.record(sequence, 0s, transit)
+    if rng.below(4) == 0 { expect strict.settle() == plain.settle() }
+    expect without_delays(strict.report().change) == without_delays(plain.report().change)
   }
 }
 
