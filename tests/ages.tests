@@ -1,8 +1,7 @@
 // Send times end the blocks that delay is measured from.
 
 import linkmeter { Counts, Meter, Options }
-import random
-import ./helpers { overdue_among, playout, small, timed, timed_total, without_delays }
+import ./helpers { overdue_among, playout, timed, timed_total }
 
 expect Meter.new(Options { baseline_age: 0s }) fails :no_baseline_age
 
@@ -84,22 +83,4 @@ test "ages are compared exactly, even beyond the longest Duration" {
   messages = [timed(0, 0s, sent: -longest), timed(1, 1s, sent: longest - 1s)]
   expect overdue_among(messages, Options { ..playout, baseline_age: longest - 500ms }) == [1]
   expect overdue_among(messages, Options { ..playout, baseline_age: longest - 501ms }) == []
-}
-
-test "the age changes no outcome, and no count but those of delay and dropouts" (seed: Int) {
-  options = Options { ..small, deadline: 40ms, baseline_age: 24h }
-  var ageless = Meter.new(options)
-  var aged = Meter.new(Options { ..options, baseline_age: each(1us, 10s, 1m) })
-  var rng = random.new(seed), sequence = 0, sent = 0s
-  for _ in 0..200 {
-    step = if rng.below(10) == 0 { rng.below(256) } else { rng.below(7) - 2 }
-    sequence = (sequence + step).floor_mod(small.modulus)
-    sent += (rng.below(100) - 30) * 1s
-    arrived = sent + rng.below(100) * 1ms
-    expect aged.record(sequence, sent, arrived) == ageless.record(sequence, sent, arrived)
-    if rng.below(10) == 0 { expect aged.settle() == ageless.settle() }
-    expect without_delays(aged.report().change) == without_delays(ageless.report().change)
-  }
-
-  expect without_delays(aged.finish().total) == without_delays(ageless.finish().total)
 }

@@ -1,6 +1,8 @@
 import linkmeter { Counts, Meter, Options }
 import random
-import ./helpers { overdue_among, playout, send_timed, small, timed, timed_total, without_delays }
+import ./helpers {
+  deliver_timed, overdue_among, playout, rough_message, send_timed, small, timed, timed_total,
+}
 
 expect Meter.new(Options { deadline: -1us }) fails :negative_deadline
 expect Meter.new(Options { baseline_span: 0 }) fails :no_baseline_span
@@ -82,16 +84,40 @@ test "clocks that drift apart make nothing overdue in an hour" {
   expect meter.totals().overdue == 0 and meter.totals().max_delay == max(999 * drift, 0s)
 }
 
-test "the deadline and the span change no outcome, and no other count" (seed: Int) {
-  options = Options { ..small, deadline: each(0s, 40ms), baseline_span: each(1, 7) }
-  var rng = random.new(seed), plain = Meter.new(small), strict = Meter.new(options), sequence = 0
-  for _ in 0..200 {
-    step = if rng.below(10) == 0 { rng.below(256) } else { rng.below(7) - 2 }
-    sequence = (sequence + step).floor_mod(small.modulus)
-    transit = rng.below(100) * 1ms
-    expect strict.record(sequence, 0s, transit) == plain.record(sequence, 0s, transit)
-    expect without_delays(strict.report().change) == without_delays(plain.report().change)
+fn without_delays(counts: Counts) -> Counts {
+  Counts {
+    ..counts,
+    on_time: 0,
+    overdue: 0,
+    max_delay: 0s,
+    dropouts: 0,
+    dropout_misses: 0,
+    max_dropout: 0,
+    open_misses: 0,
+  }
+}
+
+test "the deadline, span and age change no outcome, and no count but delay and dropouts" (
+  seed: Int,
+) {
+  ageless = Options { ..small, deadline: 40ms, baseline_age: 24h }
+  (one, other) = if each(true, false) {
+    (small, Options { ..small, deadline: each(0s, 40ms), baseline_span: each(1, 7, 500) })
+  } else {
+    (ageless, Options { ..ageless, baseline_age: each(1us, 10s, 1m) })
   }
 
-  expect without_delays(strict.finish().total) == without_delays(plain.finish().total)
+  // With no tick, only the span ends a block.
+  tick = each(0s, 1s)
+  settling_percent = each(0, 10, 25)
+  var first = Meter.new(one), second = Meter.new(other)
+  var rng = random.new(seed), message = timed(0, 0s)
+  for _ in 0..200 {
+    message = rough_message(message, edit rng, tick)
+    expect deliver_timed(edit first, message) == deliver_timed(edit second, message)
+    if rng.below(100) < settling_percent { expect first.settle() == second.settle() }
+    expect without_delays(first.report().change) == without_delays(second.report().change)
+  }
+
+  expect without_delays(first.finish().total) == without_delays(second.finish().total)
 }

@@ -1,7 +1,13 @@
 import linkmeter { Counts, Meter, Options, Outcome }
+import random
 
 // Limits that are small enough to reach by hand.
 pub const small = Options { modulus: 256, window: 4, max_behind: 8, max_ahead: 20 }
+
+// The options that README.md suggests for an 8-bit number.
+pub const eight_bit = Options { modulus: 256, window: 32, max_behind: 64, max_ahead: 127 }
+
+pub const playout = Options { deadline: 80ms }
 
 // Records a message whose times don't matter.
 pub fn deliver(edit meter: Meter, sequence: Int) -> Outcome { meter.record(sequence, 0s, 0s) }
@@ -18,8 +24,6 @@ pub fn numbers(from: Int, to: Int) -> List<Int> { List.filled_by(to - from, nth 
 pub fn total_of(sequences: [Int], options: Options = Options {}) -> Counts {
   meter_after(sequences, options).finish().total
 }
-
-pub const playout = Options { deadline: 80ms }
 
 // A message whose times matter. It arrives at sent + transit.
 pub data Message { sequence: Int, sent: Duration, transit: Duration }
@@ -57,15 +61,14 @@ pub fn overdue_among(messages: [Message], options: Options = playout) -> List<In
   overdue
 }
 
-pub fn without_delays(counts: Counts) -> Counts {
-  Counts {
-    ..counts,
-    on_time: 0,
-    overdue: 0,
-    max_delay: 0s,
-    dropouts: 0,
-    dropout_misses: 0,
-    max_dropout: 0,
-    open_misses: 0,
+// Returns a random message to follow the one before, for a meter with the small options. Its number
+// is usually near the window, and sometimes a huge jump. Its send time is from 30 ticks earlier to
+// 69 later.
+pub fn rough_message(before: Message, edit rng: random.Rng, tick: Duration = 0s) -> Message {
+  step = if rng.below(10) == 0 { rng.below(small.modulus) } else { rng.below(9) - 3 }
+  Message {
+    sequence: (before.sequence + step).floor_mod(small.modulus),
+    sent: before.sent + (rng.below(100) - 30) * tick,
+    transit: rng.below(100) * 1ms,
   }
 }

@@ -3,7 +3,7 @@
 
 import linkmeter { Meter, Options }
 import random
-import ./helpers { deliver, numbers }
+import ./helpers { deliver, eight_bit, numbers }
 
 data Delivery { number: Int, tick: Int }
 
@@ -41,7 +41,7 @@ fn transmit(first: Int, options: Options, edit rng: random.Rng) -> Link {
 test "it finds just the losses and copies that a link made, through delays and wraps" (seed: Int) {
   options = each(
     Options {},
-    Options { modulus: 256, window: 32, max_behind: 64, max_ahead: 127 },
+    eight_bit,
     Options { modulus: 1 << 32, window: 1 },
     Options { modulus: 1 << 32, window: 1_000, max_behind: 1_000, max_ahead: 1 << 31 },
   )
@@ -93,11 +93,12 @@ fn send(edit meter: Meter, from: Int, to: Int, options: Options) {
 }
 
 test "a link that replays old messages is charged with just what it dropped" (seed: Int) {
-  options = each(
-    Options {},
-    Options { modulus: 256, window: 32, max_behind: 64, max_ahead: 127 },
-    Options { modulus: 1 << 32, window: 1, max_behind: 1, max_ahead: 50 },
-  )
+  options = each(Options {}, eight_bit, Options {
+    modulus: 1 << 32,
+    window: 1,
+    max_behind: 1,
+    max_ahead: 50,
+  })
 
   // Any older, and a number would wrap around and look new.
   oldest = min(2 * options.max_ahead, options.modulus - options.max_ahead - 1)
@@ -145,11 +146,7 @@ fn with_copies(count: Int, edit rng: random.Rng) -> List<Int> {
 }
 
 test "it goes on measuring after a restart, on a link that swaps or copies" (seed: Int) {
-  options = each(
-    Options {},
-    Options { modulus: 256, window: 32, max_behind: 64, max_ahead: 127 },
-    Options { modulus: 1 << 32 },
-  )
+  options = each(Options {}, eight_bit, Options { modulus: 1 << 32 })
 
   // The sender restarts after 100 messages, and its next ten are all huge jumps.
   var rng = random.new(seed), meter = Meter.new(options), seen = Set<Int>()

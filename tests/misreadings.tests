@@ -2,7 +2,7 @@
 // give.
 
 import linkmeter { Counts, Meter, Options }
-import ./helpers { numbers, playout, timed, timed_total, total_of }
+import ./helpers { eight_bit, numbers, playout, timed, timed_total, total_of }
 
 test "two stale numbers in a row read as a restart, unless max_behind covers them" {
   stale_pair = [1_000, 1_001, 800, 801, 1_002]
@@ -47,8 +47,6 @@ test "one wrong number that isn't a huge jump makes the numbers that it skips lo
   sequences = numbers(0, 100) + [2_100] + numbers(100, 3_000)
   expect total_of(sequences) is Counts { restarts: 1, lost: 2_000, .. }
 }
-
-const eight_bit = Options { modulus: 256, window: 32, max_behind: 64, max_ahead: 127 }
 
 fn wrapped_total(sent: [Int], options: Options) -> Counts {
   total_of(sent.map(number => number % options.modulus), options)

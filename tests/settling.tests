@@ -1,7 +1,7 @@
 import linkmeter { Counts, Meter, Options, Report }
 import random
 import ./helpers {
-  deliver, meter_after, numbers, playout, send_timed, small, timed, without_delays,
+  deliver, deliver_timed, meter_after, numbers, playout, rough_message, send_timed, small, timed,
 }
 
 test "settling loses the pending holes, and counts their burst and dropout" {
@@ -92,19 +92,14 @@ test "an open dropout can be ended by a hole that's filled after settling" {
   expect meter.totals() is Counts { dropouts: 1, dropout_misses: 2, open_misses: 1, .. }
 }
 
-// Returns a step that's usually near the window, and sometimes a huge jump.
-fn rough_step(edit rng: random.Rng) -> Int {
-  if rng.below(10) == 0 { rng.below(small.modulus) } else { rng.below(9) - 3 }
-}
-
 test "settling leaves nothing pending and no loss open, and a second call changes nothing" (
   seed: Int,
 ) {
   var meter = Meter.new(Options { ..small, deadline: each(none, 40ms) })
-  var rng = random.new(seed), sequence = 0
+  var rng = random.new(seed), message = timed(0, 0s)
   for _ in 0..200 {
-    sequence = (sequence + rough_step(edit rng)).floor_mod(small.modulus)
-    _ = meter.record(sequence, 0s, rng.below(100) * 1ms)
+    message = rough_message(message, edit rng)
+    _ = deliver_timed(edit meter, message)
     if rng.below(4) != 0 { continue }
     before = meter.totals()
     expect meter.settle() == before.pending
@@ -119,36 +114,24 @@ test "if nothing arrives behind the highest number, settling doesn't change the 
   seed: Int,
 ) {
   options = Options { ..small, window: each(1, 4, 8), deadline: each(none, 40ms), baseline_span: 5 }
-  var rng = random.new(seed), plain = Meter.new(options), settled = Meter.new(options), sequence = 0
+  var plain = Meter.new(options), settled = Meter.new(options)
+  var rng = random.new(seed), message = timed(0, 0s)
   rarity = 1 + rng.below(8)
   for _ in 0..300 {
-    next = (sequence + rough_step(edit rng)).floor_mod(options.modulus)
-    transit = rng.below(100) * 1ms
+    next = rough_message(message, edit rng)
 
     // Copies of the highest number, strays, restarts and returns all get through.
     var trial = copy plain
-    outcome = trial.record(next, 0s, transit)
+    outcome = deliver_timed(edit trial, next)
     if outcome is :reordered(_) | :too_late(_) { continue }
     plain = trial
-    sequence = next
-    expect settled.record(next, 0s, transit) == outcome
+    message = next
+    expect deliver_timed(edit settled, next) == outcome
     if rng.below(rarity) == 0 { _ = settled.settle() }
   }
 
   expected = plain.finish()
   expect settled.finish() == expected
-}
-
-test "the deadline changes nothing that settling counts but dropouts" (seed: Int) {
-  var plain = Meter.new(small), strict = Meter.new(Options { ..small, deadline: 40ms })
-  var rng = random.new(seed), sequence = 0
-  for _ in 0..200 {
-    sequence = (sequence + rough_step(edit rng)).floor_mod(small.modulus)
-    transit = rng.below(100) * 1ms
-    expect strict.record(sequence, 0s, transit) == plain.record(sequence, 0s, transit)
-    if rng.below(4) == 0 { expect strict.settle() == plain.settle() }
-    expect without_delays(strict.report().change) == without_delays(plain.report().change)
-  }
 }
 
 test "the example of settling in README.md gives what it says" {
