@@ -1,3 +1,5 @@
+// The largest inputs that the options allow, and the longest streams.
+
 import linkmeter { Counts, Options }
 import ./helpers { deliver, meter_after, playout, timed, timed_total, total_of }
 
