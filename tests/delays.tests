@@ -22,14 +22,6 @@ test "delay is measured from the quickest message so far, even if the clocks dis
   expect timed_total(messages) is Counts { max_delay: 170ms, dropouts: 1, dropout_misses: 1, .. }
 }
 
-test "a lasting rise in transit is forgiven within two blocks" {
-  messages = List.filled_by(8, number => timed(number, if number < 3 { 30ms } else { 150ms }))
-  expect overdue_among(messages, Options { ..playout, baseline_span: 2 }) == [3, 4, 5]
-  expect overdue_among(messages, Options { ..playout, baseline_span: 1 }) == [3]
-  expect overdue_among(messages) == [3, 4, 5, 6, 7]
-  expect timed_total(messages, Options { ..playout, baseline_span: each(1, 2, 500) }).dropouts == 1
-}
-
 test "duplicates, strays and messages that are too late have no delay, and set no baseline" {
   messages = [
     timed(10, 100ms),

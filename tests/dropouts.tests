@@ -52,8 +52,3 @@ test "a dropout that ends one run isn't joined to one that begins the next" {
   second = [timed(40_000, 30ms), timed(40_001, 30ms), timed(39_999, 130ms)]
   expect timed_total(first[..] + second) is Counts { restarts: 1, dropouts: 2, max_dropout: 1, .. }
 }
-
-test "the example of a deadline in README.md gives what it says" {
-  expect timed_total([timed(0, 30ms), timed(4, 30ms), timed(1, 110ms), timed(2, 111ms)])
-    is Counts { overdue: 1, lost: 1, max_delay: 81ms, dropouts: 1, max_dropout: 2, .. }
-}

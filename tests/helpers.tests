@@ -72,3 +72,19 @@ pub fn rough_message(before: Message, edit rng: random.Rng, tick: Duration = 0s)
     transit: rng.below(100) * 1ms,
   }
 }
+
+// Returns the totals when a message is sent at each of these times. Its transit is 30 ms, plus what
+// the receiver's clock has gained since the first was sent.
+pub fn drifting_total(
+  times: [Duration],
+  parts_per_million: Int,
+  options: Options = playout,
+) -> Counts {
+  var meter = Meter.new(options)
+  for nth, sent in times {
+    drift = (sent - times[0]) * parts_per_million / 1_000_000
+    _ = meter.record(nth % options.modulus, sent, sent + 30ms + drift)
+  }
+
+  meter.finish().total
+}

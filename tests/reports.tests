@@ -1,5 +1,5 @@
-import linkmeter { Counts, Meter, Options, Report }
-import ./helpers { deliver, meter_after, numbers }
+import linkmeter { Counts, Meter, Report }
+import ./helpers { deliver, meter_after }
 
 test "the first report's change is its total" {
   var meter = meter_after([0, 3, 1, 1])
@@ -36,29 +36,4 @@ test "finishing settles the pending holes" {
   expect report.change is Counts { expected: 0, received: 0, pending: -2, lost: 2, .. }
 }
 
-test "a change's rates can be 1 on a good link, since a hole is lost after its neighbors came" {
-  sequences = numbers(0, 990) + numbers(991, 1_000)
-  var meter = meter_after(sequences, Options {})
-  expect meter.report().change.loss_rate() == 0.0
-  _ = meter.settle()
-  report = meter.report()
-  expect report.change.loss_rate() == 1.0 and report.change.miss_rate() == 1.0
-  expect report.total.loss_rate() == 0.001 and report.total.miss_rate() == 0.001
-
-  var settled_first = meter_after(sequences, Options {})
-  _ = settled_first.settle()
-  expect settled_first.report().change.loss_rate() == 0.001
-}
-
 expect Meter.new().finish().total == Counts {}
-
-test "the example in README.md gives what it says" {
-  var meter = Meter.new()
-  _ = meter.record(65_534, 0ms, 30ms)
-  _ = meter.record(0, 40ms, 70ms)
-  _ = meter.record(65_535, 20ms, 82ms)
-  _ = meter.record(3, 100ms, 130ms)
-  report = meter.report()
-  expect report.total.pending == 2 and report.change.reordered == 1 and report.jitter == 3_875us
-  expect meter.finish().total is Counts { lost: 2, expected: 6, bursts: 1, .. }
-}

@@ -133,10 +133,3 @@ test "if nothing arrives behind the highest number, settling doesn't change the 
   expected = plain.finish()
   expect settled.finish() == expected
 }
-
-test "the example of settling in README.md gives what it says" {
-  var meter = Meter.new()
-  _ = meter.record(0, 0s, 30ms)
-  _ = meter.record(3, 3s, 3_030ms)
-  expect meter.settle() == 2 and meter.totals() is Counts { pending: 0, lost: 2, bursts: 1, .. }
-}

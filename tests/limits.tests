@@ -1,8 +1,10 @@
-// Numbers alone can't always tell what happened. These are the limits that README.md and NOTES.md
-// give.
+// Where a figure can mislead. These are the limits that README.md gives, and their remedies.
 
 import linkmeter { Counts, Meter, Options }
-import ./helpers { eight_bit, numbers, playout, timed, timed_total, total_of }
+import ./helpers {
+  drifting_total, eight_bit, meter_after, numbers, overdue_among, playout, timed, timed_total,
+  total_of,
+}
 
 test "two stale numbers in a row read as a restart, unless max_behind covers them" {
   stale_pair = [1_000, 1_001, 800, 801, 1_002]
@@ -140,4 +142,66 @@ test "a number that's too late stays lost, even if it met the deadline" {
   messages = [timed(0, 30ms), timed(2, 30ms), timed(3, 30ms), timed(1, 80ms)]
   expect timed_total(messages, Options { ..playout, window: 2 })
     is Counts { too_late: 1, lost: 1, dropouts: 1, .. }
+}
+
+test "a lasting rise in transit is forgiven within two blocks" {
+  messages = List.filled_by(8, number => timed(number, if number < 3 { 30ms } else { 150ms }))
+  expect overdue_among(messages, Options { ..playout, baseline_span: 2 }) == [3, 4, 5]
+  expect overdue_among(messages, Options { ..playout, baseline_span: 1 }) == [3]
+  expect overdue_among(messages) == [3, 4, 5, 6, 7]
+  expect timed_total(messages, Options { ..playout, baseline_span: each(1, 2, 500) }).dropouts == 1
+}
+
+test "the drift over three ages can count as delay" {
+  ages = [0, 2, 3]
+  expect drifting_total(ages.map(count => count * 1m), 100).max_delay == 18ms
+  expect drifting_total(ages.map(count => count * 10m), 100, Options {
+    ..playout,
+    baseline_age: 10m,
+  }) is Counts { overdue: 2, max_delay: 180ms, .. }
+}
+
+test "a queue that grows slowly looks just like drift, unless the blocks are longer" {
+  times = List.filled_by(30_000, nth => nth * 20ms)
+  growth = 4_000  // That's 80 microseconds a message, and 2.4 s in all.
+  expect drifting_total(times, growth).overdue == 0
+
+  longer = Options { ..playout, baseline_span: 30_000, baseline_age: 10m }
+  expect drifting_total(times, growth, longer).overdue == 28_999
+}
+
+// Returns how many of 20 messages are overdue, when all but the first take a second longer.
+fn overdue_after_a_rise(interval: Duration, options: Options = playout) -> Int {
+  var meter = Meter.new(options)
+  for nth in 0..20 {
+    _ = meter.record(nth, nth * interval, nth * interval + min(nth, 1) * 1s)
+  }
+
+  meter.totals().overdue
+}
+
+test "a sender with few messages in each age is judged too kindly" {
+  expect overdue_after_a_rise(1s) == 19
+  expect overdue_after_a_rise(50s) == 3
+  expect overdue_after_a_rise(50s, Options { ..playout, baseline_age: 10m }) == 19
+}
+
+test "a sender whose messages are over two ages apart is never overdue" {
+  var meter = Meter.new(playout)
+  for nth in 0..20 { _ = meter.record(nth, nth * 121s, nth * 121s + nth % 2 * 1m) }
+  expect meter.totals() is Counts { on_time: 20, max_delay: 0s, .. }
+}
+
+test "a change's rates can be 1 on a good link, since a hole is lost after its neighbors came" {
+  sequences = numbers(0, 990) + numbers(991, 1_000)
+  var meter = meter_after(sequences, Options {})
+  expect meter.report().change.loss_rate() == 0.0
+  _ = meter.settle()
+  report = meter.report()
+  expect report.change.loss_rate() == 1.0 and report.change.miss_rate() == 1.0
+  expect report.total.loss_rate() == 0.001 and report.total.miss_rate() == 0.001
+
+  var settled_first = meter_after(sequences, Options {})
+  _ = settled_first.settle()
+  expect settled_first.report().change.loss_rate() == 0.001
 }
