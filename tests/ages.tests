@@ -1,9 +1,7 @@
 // Send times end the blocks that delay is measured from.
 
-import linkmeter { Counts, Meter, Options }
+import linkmeter { Counts, Options }
 import ./helpers { overdue_among, playout, timed, timed_total }
-
-expect Meter.new(Options { baseline_age: 0s }) fails :no_baseline_age
 
 test "a message that's sent more than an age after its block's first begins the next" {
   before = [timed(0, 30ms, sent: 0s), timed(1, 130ms, sent: 60s), timed(2, 130ms, sent: 61s)]

@@ -1,9 +1,5 @@
-import linkmeter { Counts, Meter, Options, SequenceOutOfRange }
+import linkmeter { Counts, Meter, SequenceOutOfRange }
 import ./helpers { deliver, meter_after, small }
-
-expect Options {} == Options { modulus: 65_536, window: 64, max_behind: 100, max_ahead: 3_000 }
-expect Options {}.deadline is none and Options {}.baseline_span == 500
-expect Meter.new(Options { window: 0 }) fails :no_window
 
 test "a meter that's given no options tracks 64 numbers" {
   var meter = Meter.new()

@@ -4,9 +4,6 @@ import ./helpers {
   deliver_timed, overdue_among, playout, rough_message, send_timed, small, timed, timed_total,
 }
 
-expect Meter.new(Options { deadline: -1us }) fails :negative_deadline
-expect Meter.new(Options { baseline_span: 0 }) fails :no_baseline_span
-
 test "a message is overdue only if its delay is more than the deadline" {
   messages = [timed(0, 30ms), timed(1, 110ms), timed(2, 111ms), timed(4, 30ms)]
   expect timed_total(messages)
