@@ -1,4 +1,4 @@
-// The largest inputs that the options allow, and the longest streams.
+// The largest and smallest inputs that the options allow, and the longest streams.
 
 import linkmeter { Counts, Options }
 import ./helpers { deliver, meter_after, playout, timed, timed_total, total_of }
@@ -79,4 +79,13 @@ test "settling counts a burst as long as the largest jump without visiting it" {
   var meter = meter_after([0, step], Options { modulus, max_ahead: step })
   expect meter.settle() == 63
   expect meter.totals().max_burst == step - 1 and meter.totals().max_dropout == step - 1
+}
+
+test "the smallest modulus still tells a new number from a copy and an old one" {
+  options = Options { ..playout, modulus: 3, window: 1, max_behind: 1, max_ahead: 1 }
+  var meter = meter_after([], options)
+  for number in 0..=3 { expect deliver(edit meter, number % 3) == :in_order(number) }
+  expect deliver(edit meter, 0) == :duplicate(3)
+  expect deliver(edit meter, 2) == :too_late(2)
+  expect meter.finish().total is Counts { expected: 4, lost: 0, .. }
 }

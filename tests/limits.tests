@@ -106,6 +106,25 @@ test "a restart isn't confirmed while every three messages are reversed" {
   expect total_of([0] + reversed) is Counts { restarts: 0, strays: 999, .. }
 }
 
+test "nor while every other message is lost" {
+  sequences = numbers(0, 100) + numbers(0, 1_000).map(nth => 4_000 + 2 * nth)
+  expect total_of(sequences, playout)
+    is Counts { received: 100, strays: 1_000, restarts: 0, lost: 0, .. }
+}
+
+test "a second path that lags by more than max_behind nearly doubles what's received" {
+  var sequences = List<Int>()
+  for first in 0..5_000 by 2 {
+    sequences.extend([first, first + 1])
+    if first >= 150 { sequences.extend([first - 150, first - 149]) }
+  }
+
+  expect total_of(sequences, playout)
+    is Counts { received: 9_850, duplicates: 0, restarts: 2_425, lost: 0, .. }
+  expect total_of(sequences, Options { ..playout, window: 200, max_behind: 200 })
+    is Counts { received: 5_000, duplicates: 4_850, restarts: 0, lost: 0, .. }
+}
+
 test "a straggler from before a real restart can be a return, and the restart is counted twice" {
   expect total_of([1_000, 0, 1, 1_001, 2, 3]) is Counts { restarts: 2, received: 6, lost: 0, .. }
 }
@@ -142,6 +161,28 @@ test "a number that's too late stays lost, even if it met the deadline" {
   messages = [timed(0, 30ms), timed(2, 30ms), timed(3, 30ms), timed(1, 80ms)]
   expect timed_total(messages, Options { ..playout, window: 2 })
     is Counts { too_late: 1, lost: 1, dropouts: 1, .. }
+}
+
+test "a false restart hides a rise in transit that comes with it" {
+  quick = numbers(0, 5_000).map(number => timed(number, 30ms))
+  slow = numbers(5_000, 5_400).map(number => timed(number, 230ms))
+  expect timed_total(quick + slow).overdue == 400
+
+  stale = numbers(2_100, 2_102).map(number => timed(number, 100_020ms - number * 20ms))
+  expect timed_total(quick + stale + slow) is Counts { restarts: 1, overdue: 0, max_delay: 0s, .. }
+  expect timed_total(quick + stale + slow, Options { ..playout, max_behind: 3_000 })
+    is Counts { restarts: 0, overdue: 400, .. }
+}
+
+test "messages that are too late leave reordering, jitter and delay looking perfect" {
+  messages = numbers(0, 5_000)
+    .map(number => timed(number, if number < 4_000 and number % 10 == 5 { 1_530ms } else { 30ms }))
+    .sorted_by(message => message.sent + message.transit)
+  total = timed_total(messages)
+  expect total is Counts { too_late: 400, lost: 400, reordered: 0, overdue: 0, .. }
+  expect total is Counts { max_displacement: 0, max_jitter: 0s, max_delay: 0s, .. }
+  expect timed_total(messages, Options { ..playout, window: 100 })
+    is Counts { too_late: 0, lost: 0, reordered: 400, overdue: 400, max_delay: 1_500ms, .. }
 }
 
 test "a lasting rise in transit is forgiven within two blocks" {

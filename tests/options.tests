@@ -30,3 +30,38 @@ test "the limits on numbers are checked first, then the deadline, the span and t
   expect Meter.new(Options { ..options, modulus: 3_100 }) fails :limits_overlap
   expect Meter.new(Options { baseline_span: 0, baseline_age: 0s }) fails :no_baseline_span
 }
+
+fn refusal(options: Options) -> Text? {
+  _ = Meter.new(options) catch e { return "{e}" }
+  none
+}
+
+test "each refusal says what to change, until the options are accepted" {
+  var options = Options {
+    modulus: (1 << 32) + 1,
+    window: 0,
+    max_behind: -1,
+    max_ahead: 0,
+    deadline: -1us,
+    baseline_span: 0,
+    baseline_age: 0s,
+  }
+
+  expect refusal(options) == "modulus can't be more than 2^32"
+  options.modulus = 1
+  expect refusal(options) == "window has to be at least 1"
+  options.window = 1
+  expect refusal(options) == "max_behind has to be at least window"
+  options.max_behind = 1
+  expect refusal(options) == "max_ahead has to be at least 1"
+  options.max_ahead = 1
+  expect refusal(options) == "max_behind + max_ahead has to be less than modulus"
+  options.modulus = 3
+  expect refusal(options) == "deadline can't be negative"
+  options.deadline = 0s
+  expect refusal(options) == "baseline_span has to be at least 1"
+  options.baseline_span = 1
+  expect refusal(options) == "baseline_age has to be more than zero"
+  options.baseline_age = 1us
+  expect refusal(options) is none
+}

@@ -133,3 +133,27 @@ test "if nothing arrives behind the highest number, settling doesn't change the 
   expected = plain.finish()
   expect settled.finish() == expected
 }
+
+test "settling a meter doesn't settle its copy" {
+  var original = meter_after([0, 2], playout)
+  var other = copy original
+  _ = original.settle()
+  expect deliver(edit original, 1) == :too_late(1) and original.finish().total.lost == 1
+  expect deliver(edit other, 1) == :reordered(1) and other.finish().total.lost == 0
+}
+
+fn totals_settled_around_a_pause(options: Options) -> Counts {
+  var meter = Meter.new(options)
+  send_timed(edit meter, [timed(0, 30ms, sent: 0s), timed(2, 130ms, sent: 1s)])
+  expect meter.settle() == 1 and meter.totals().open_misses == 2
+  send_timed(edit meter, [timed(3, 500ms, sent: 200s)])
+  expect meter.settle() == 0
+  meter.totals()
+}
+
+test "a message that begins the blocks afresh ends the dropout that settling left open" {
+  expect totals_settled_around_a_pause(playout)
+    is Counts { overdue: 1, dropouts: 1, dropout_misses: 2, open_misses: 0, .. }
+  expect totals_settled_around_a_pause(Options { ..playout, baseline_age: 10m })
+    is Counts { overdue: 2, dropouts: 0, open_misses: 3, .. }
+}
