@@ -249,6 +249,7 @@ internal spec fn Counts.has_changed_by(self, change: Counts, earlier: Counts) ->
     and @max_dropout == max(earlier.max_dropout, change.max_dropout)
 }
 
+// Whether this many more numbers are lost, and no stretch of losses has ended.
 internal spec fn Counts.has_lost(self, count: Int, before: Counts) -> Bool {
   @lost == before.lost + count
     and @single_losses == before.single_losses
@@ -257,7 +258,8 @@ internal spec fn Counts.has_lost(self, count: Int, before: Counts) -> Bool {
     and @max_burst == before.max_burst
 }
 
-internal spec fn Counts.has_closed(self, length: Int, before: Counts) -> Bool {
+// Whether a stretch of this many losses has ended, and nothing more is lost. A length of 0 is none.
+internal spec fn Counts.has_closed_losses(self, length: Int, before: Counts) -> Bool {
   @lost == before.lost
     and @single_losses == before.single_losses + Int(length == 1)
     and @bursts == before.bursts + Int(length > 1)
@@ -265,7 +267,7 @@ internal spec fn Counts.has_closed(self, length: Int, before: Counts) -> Bool {
     and @max_burst == (if length > 1 { max(before.max_burst, length) } else { before.max_burst })
 }
 
-// A length of 0 is no dropout.
+// Whether a dropout of this length has ended. A length of 0 is none.
 internal spec fn Counts.has_closed_dropout(self, length: Int, before: Counts) -> Bool {
   @dropouts == before.dropouts + Int(length > 0)
     and @dropout_misses == before.dropout_misses + length

@@ -88,27 +88,29 @@ spec fn History.dropout_ended_by(self, number: Int) -> Int {
   if @is_missed(number) { 0 } else { @misses_below(number) }
 }
 
-// Whether the losses in counts are those in counted, and those that the numbers from..to make as
-// they're settled. Each missing one is lost, and each received one ends the gap below it. A gap of
-// one is a single loss, and a longer one is a burst. Each that isn't missed also ends the dropout
-// below it.
-internal spec fn History.has_settled(
+// Whether settling the numbers from..to makes just the losses and dropouts that counts has and
+// counts_before doesn't. Each missing number is lost, and each received one ends the gap below it.
+// A gap of one is a single loss, and a longer one is a burst. Each number that isn't missed also
+// ends the dropout below it.
+internal spec fn History.accounts_for(
   self,
   from: Int,
   to: Int,
   counts: Counts,
-  counted: Counts,
+  counts_before: Counts,
 ) -> Bool {
   opaque
   numbers = range_list(from, to)
-  counts.lost == counted.lost + numbers.count(n => @is_missing(n))
-    and counts.single_losses == counted.single_losses + numbers.count(n => @gap_ended_by(n) == 1)
-    and counts.bursts == counted.bursts + numbers.count(n => @gap_ended_by(n) > 1)
-    and counts.burst_losses == counted.burst_losses + numbers.sum(n => @burst_ended_by(n))
-    and counts.max_burst == @longest_burst(from, to, counted.max_burst)
-    and counts.dropouts == counted.dropouts + numbers.count(n => @dropout_ended_by(n) > 0)
-    and counts.dropout_misses == counted.dropout_misses + numbers.sum(n => @dropout_ended_by(n))
-    and counts.max_dropout == @longest_dropout(from, to, counted.max_dropout)
+  counts.lost == counts_before.lost + numbers.count(n => @is_missing(n))
+    and counts.single_losses
+      == counts_before.single_losses + numbers.count(n => @gap_ended_by(n) == 1)
+    and counts.bursts == counts_before.bursts + numbers.count(n => @gap_ended_by(n) > 1)
+    and counts.burst_losses == counts_before.burst_losses + numbers.sum(n => @burst_ended_by(n))
+    and counts.max_burst == @longest_burst(from, to, counts_before.max_burst)
+    and counts.dropouts == counts_before.dropouts + numbers.count(n => @dropout_ended_by(n) > 0)
+    and counts.dropout_misses
+      == counts_before.dropout_misses + numbers.sum(n => @dropout_ended_by(n))
+    and counts.max_dropout == @longest_dropout(from, to, counts_before.max_dropout)
 }
 
 spec fn History.burst_ended_by(self, number: Int) -> Int {
@@ -140,21 +142,22 @@ internal proof fn settles_next(
   next: Int,
   open: Int,
   misses: Int,
-  after: Counts,
   counts: Counts,
-  counted: Counts,
+  counts_midway: Counts,
+  counts_before: Counts,
 ) {
   require history.is_valid(), from <= next <= history.highest + 1
-  require history.has_settled(from, next, counts, counted), history.has_gap(open, next)
+  require history.accounts_for(from, next, counts_midway, counts_before),
+    history.has_gap(open, next)
   require if history.is_missing(next) {
-    after.has_lost(1, counts)
+    counts.has_lost(1, counts_midway)
   } else {
-    after.has_closed(open, counts)
+    counts.has_closed_losses(open, counts_midway)
   }
 
   require history.has_misses(misses, next)
-  require after.has_closed_dropout(if history.is_missed(next) { 0 } else { misses }, counts)
-  claim history.has_settled(from, next + 1, after, counted)
+  require counts.has_closed_dropout(if history.is_missed(next) { 0 } else { misses }, counts_midway)
+  claim history.accounts_for(from, next + 1, counts, counts_before)
 
   prove open == history.gap_below(next)
   prove misses == history.misses_below(next)
@@ -166,25 +169,30 @@ internal proof fn settles_stretch(
   from: Int,
   next: Int,
   count: Int,
-  after: Counts,
   counts: Counts,
-  counted: Counts,
+  counts_midway: Counts,
+  counts_before: Counts,
 ) {
   require history.is_valid(), from <= next, count >= 0
-  require history.has_settled(from, next, counts, counted)
+  require history.accounts_for(from, next, counts_midway, counts_before)
   require every number in next..next + count { history.is_missing(number) }
-  require after.has_lost(count, counts), after.has_closed_dropout(0, counts)
-  claim history.has_settled(from, next + count, after, counted)
+  require counts.has_lost(count, counts_midway), counts.has_closed_dropout(0, counts_midway)
+  claim history.accounts_for(from, next + count, counts, counts_before)
 
   if count > 0 {
-    all_but_one = Counts { ..after, lost: after.lost - 1 }
-    settles_stretch(history, from, next, count - 1, all_but_one, counts, counted)
+    all_but_one = Counts { ..counts, lost: counts.lost - 1 }
+    settles_stretch(history, from, next, count - 1, all_but_one, counts_midway, counts_before)
   }
 }
 
 // Nothing is settled by a number at or below the range's low end.
-internal proof fn settles_nothing(history: History, next: Int, after: Counts, counts: Counts) {
+internal proof fn settles_nothing(
+  history: History,
+  next: Int,
+  counts: Counts,
+  counts_before: Counts,
+) {
   require history.is_valid(), next <= history.lowest
-  require history.has_settled(next, next + 1, after, counts)
-  claim after.has_lost(0, counts) and after.has_closed_dropout(0, counts)
+  require history.accounts_for(next, next + 1, counts, counts_before)
+  claim counts.has_lost(0, counts_before) and counts.has_closed_dropout(0, counts_before)
 }

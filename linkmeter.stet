@@ -31,32 +31,32 @@ pub data Report {
 
 // Measures the messages of one sender.
 pub type Meter {
-  sender: Stream,
+  stream: Stream,
   // The counts up to the last report, and those since.
   reported: Counts = Counts {},
   recent: Counts = Counts {},
 }
-  claim @reported.adds_up() and @recent.adds_up() and @sender.is_valid()
+  claim @reported.adds_up() and @recent.adds_up() and @stream.is_valid()
   // The counts are of what's really in the window.
-  claim @reported.pending + @recent.pending == @sender.hole_count()
-  claim @reported.open_losses + @recent.open_losses == @sender.open_losses()
-  claim @reported.open_misses + @recent.open_misses == @sender.open_misses()
-  claim @reported.held + @recent.held == @sender.held_count()
+  claim @reported.pending + @recent.pending == @stream.hole_count()
+  claim @reported.open_losses + @recent.open_losses == @stream.open_losses()
+  claim @reported.open_misses + @recent.open_misses == @stream.open_misses()
+  claim @reported.held + @recent.held == @stream.held_count()
 
 pub fn Meter.new(settings: Options = Options {}) -> Meter fails InvalidOptions {
   claim fails == (settings.problem() is not none)
   claim if succeeds {
-    result.sender.options == settings
-      and result.sender.current is none
-      and result.sender.jitter.estimate() == 0s
-      and result.sender.jitter.last_transit is none
+    result.stream.options == settings
+      and result.stream.current is none
+      and result.stream.jitter.estimate() == 0s
+      and result.stream.jitter.last_transit is none
       and result.reported == Counts {}
       and result.recent == Counts {}
       and result.totals() == Counts {}
   }
 
   if settings.problem() is some(problem) { fail problem }
-  Meter { sender: Stream.new(settings) }
+  Meter { stream: Stream.new(settings) }
 }
 
 // Records one message. Call it in the order that they arrive. If it fails, nothing has changed.
@@ -68,32 +68,32 @@ pub fn Meter.record(edit self, sequence: Int, sent: Duration, arrived: Duration)
   spec arrival = Arrival {
     sequence,
     timing: Timing { sent, transit: arrived - sent },
-    before: old @sender,
-    counted: old @recent,
+    before: old @stream,
+    counts_before: old @recent,
   }
 
-  claim fails == not (0 <= sequence < @sender.options.modulus)
+  claim fails == not (0 <= sequence < @stream.options.modulus)
   claim if fails { identical(self, old self) } else { @recent.arrivals == old @recent.arrivals + 1 }
   claim @reported == old @reported and @totals().lost >= (old self).totals().lost
-  claim @sender.options == old @sender.options
+  claim @stream.options == old @stream.options
 
   // rules.stet spells these out.
-  claim if succeeds { arrival.starts_range(result, @sender, @recent) }
-  claim if succeeds { arrival.waits_for_confirmation(result, @sender, @recent) }
-  claim if succeeds { arrival.ignores_skipped_numbers(result, @sender, @recent) }
-  claim if succeeds { arrival.marks_ended_run(result, @sender) }
-  claim if succeeds { arrival.follows_range(result, @sender, @recent) }
-  claim if succeeds { arrival.fills_its_hole(result, @sender, @recent) }
-  claim if succeeds { arrival.is_counted_as(result, @sender, @recent) }
+  claim if succeeds { arrival.starts_range(result, @stream, @recent) }
+  claim if succeeds { arrival.waits_for_confirmation(result, @stream, @recent) }
+  claim if succeeds { arrival.ignores_skipped_numbers(result, @stream, @recent) }
+  claim if succeeds { arrival.marks_ended_run(result, @stream) }
+  claim if succeeds { arrival.follows_range(result, @stream, @recent) }
+  claim if succeeds { arrival.fills_its_hole(result, @stream, @recent) }
+  claim if succeeds { arrival.is_counted_as(result, @stream, @recent) }
   claim if succeeds { arrival.measures_displacement(result, @recent) }
-  claim if succeeds { arrival.settles_losses(result, @sender, @recent) }
-  claim if succeeds { arrival.measures_jitter(result, @sender, @recent) }
-  claim if succeeds { arrival.measures_delay(result, @sender, @recent) }
-  claim if succeeds { arrival.holds_newest_jumps(@sender) }
+  claim if succeeds { arrival.settles_losses(result, @stream, @recent) }
+  claim if succeeds { arrival.measures_jitter(result, @stream, @recent) }
+  claim if succeeds { arrival.measures_delay(result, @stream, @recent) }
+  claim if succeeds { arrival.holds_newest_jumps(@stream) }
 
-  modulus = @sender.options.modulus
+  modulus = @stream.options.modulus
   if not (0 <= sequence < modulus) { fail SequenceOutOfRange { sequence, modulus } }
-  @sender.record(sequence, Timing { sent, transit: arrived - sent }, edit @recent)
+  @stream.record(sequence, Timing { sent, transit: arrived - sent }, edit @recent)
 }
 
 // Gives up on the pending holes without ending the stream, and returns how many there were. They're
@@ -103,22 +103,22 @@ pub fn Meter.record(edit self, sequence: Int, sent: Duration, arrived: Duration)
 pub fn Meter.settle(edit self) -> Int {
   claim result == (old self).totals().pending and @recent.lost == old @recent.lost + result
   claim @totals().pending == 0 and @totals().open_losses == 0
-  claim @sender.has_settled_early(@recent, old @sender, old @recent)
+  claim @stream.has_only_settled(@recent, old @stream, old @recent)
 
   // The only open misses are those that reach the highest number.
-  claim if @sender.current is some(run) {
+  claim if @stream.current is some(run) {
     run.history().has_misses(@totals().open_misses, run.highest + 1)
   }
 
   // Settling is neither an arrival nor a report.
   claim @recent.only_lost_since(old @recent) and @reported == old @reported
 
-  @sender.settle(edit @recent)
+  @stream.settle(edit @recent)
 }
 
 // Returns the counts since the meter was made, without affecting the next report.
 pub fn Meter.totals(self) -> Counts {
-  claim result.adds_up() and result.pending == @sender.hole_count()
+  claim result.adds_up() and result.pending == @stream.hole_count()
   claim result.has_changed_by(@recent, @reported)
 
   @reported.plus(@recent)
@@ -129,11 +129,11 @@ pub fn Meter.report(edit self) -> Report {
   claim result.total.adds_up() and result.change.adds_up()
   claim result.total == (old self).totals() and @reported == result.total and @recent == Counts {}
   claim result.change == old @recent and result.total.has_changed_by(result.change, old @reported)
-  claim identical(@sender, old @sender) and result.jitter == @sender.jitter.estimate()
+  claim identical(@stream, old @stream) and result.jitter == @stream.jitter.estimate()
 
   @reported = @totals()
   change = replace(edit @recent, Counts {})
-  Report { total: @reported, change, jitter: @sender.jitter.estimate() }
+  Report { total: @reported, change, jitter: @stream.jitter.estimate() }
 }
 
 // Returns the last report of a stream that has ended. No hole can be filled now, so all are lost,
@@ -146,19 +146,19 @@ pub fn Meter.finish(take self) -> Report {
     result.total.received == before.received and result.total.lost == before.lost + before.pending
   }
 
-  claim (old @sender).has_settled_run(result.change, old @recent)
+  claim (old @stream).accounts_for_run_end(result.change, old @recent)
 
   // Finishing isn't an arrival.
   claim result.change.has_same_reordering(old @recent)
   claim result.change.has_same_delays(old @recent)
-  claim result.jitter == (old @sender).jitter.estimate()
+  claim result.jitter == (old @stream).jitter.estimate()
   claim result.change.max_jitter == old @recent.max_jitter
   claim result.change.arrivals == old @recent.arrivals
     and result.change.restarts == old @recent.restarts
     and result.change.duplicates == old @recent.duplicates
     and result.change.too_late == old @recent.too_late
-    and result.change.strays == old @recent.strays + (old @sender).held_count()
+    and result.change.strays == old @recent.strays + (old @stream).held_count()
 
-  @sender.finish(edit @recent)
+  @stream.finish(edit @recent)
   @report()
 }

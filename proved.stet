@@ -138,9 +138,9 @@ pub fn settling_again_changes_nothing(edit stream: Stream, edit counts: Counts) 
   claim result
 
   _ = stream.settle(edit counts)
-  spec (settled, counted) = (stream, counts)
+  spec (settled, counts_before) = (stream, counts)
   holes = stream.settle(edit counts)
-  proof_only(holes == 0 and identical(stream, settled) and counts == counted)
+  proof_only(holes == 0 and identical(stream, settled) and counts == counts_before)
 }
 
 // What settle gave up on isn't received after all, whatever arrives for the rest of the run. So no

@@ -3,7 +3,7 @@
 part of stream
 
 // A message, with the stream and the counts that it finds. Each rule is given what it left.
-internal spec data Arrival { sequence: Int, timing: Timing, before: Stream, counted: Counts }
+internal spec data Arrival { sequence: Int, timing: Timing, before: Stream, counts_before: Counts }
 
 spec fn Arrival.is_return(self) -> Bool {
   @before.returns_at(@sequence) and not @before.is_confirmed_by(@sequence)
@@ -24,9 +24,9 @@ internal spec fn Arrival.starts_range(
       and run.lowest == @sequence
       and run.highest == @sequence
       and run.first_unsettled() == run.oldest()
-      and counts.expected == @counted.expected + 1
-      and counts.received == @counted.received + 1
-      and counts.lost == @counted.lost + @before.hole_count()
+      and counts.expected == @counts_before.expected + 1
+      and counts.received == @counts_before.received + 1
+      and counts.lost == @counts_before.lost + @before.hole_count()
   }
 }
 
@@ -39,7 +39,7 @@ internal spec fn Arrival.waits_for_confirmation(
 ) -> Bool {
   is_restart = outcome is :restarted(_)
   is_restart == @before.is_confirmed_by(@sequence)
-    and counts.restarts == @counted.restarts + Int(is_restart)
+    and counts.restarts == @counts_before.restarts + Int(is_restart)
     and after.holds(@sequence) == (@before.is_huge_jump(@sequence) and not is_restart)
 }
 
@@ -57,14 +57,14 @@ internal spec fn Arrival.ignores_skipped_numbers(
       and run.first_unsettled() == run.oldest()
       and @before.holds(run.lowest)
       and after.options.is_sent_as(number, @sequence)
-      and counts.expected == @counted.expected + 2
-      and counts.received == @counted.received + 2
-      and counts.lost == @counted.lost + @before.hole_count()
+      and counts.expected == @counts_before.expected + 2
+      and counts.received == @counts_before.received + 2
+      and counts.lost == @counts_before.lost + @before.hole_count()
   } else if after.holds(@sequence) {
     identical(after.current, @before.current)
-      and counts.expected == @counted.expected
-      and counts.received == @counted.received
-      and counts.lost == @counted.lost
+      and counts.expected == @counts_before.expected
+      and counts.received == @counts_before.received
+      and counts.lost == @counts_before.lost
   } else {
     true
   }
@@ -95,7 +95,7 @@ internal spec fn Arrival.follows_range(
   if @before.current is some(earlier) and outcome is not :restarted(_) and not @is_return() {
     after.current is some(run) and every number: Int {
       if @before.options.can_mean(earlier.highest, @sequence, number) {
-        run.has_recorded(number, outcome, counts, earlier, @counted)
+        run.has_recorded(number, outcome, counts, earlier, @counts_before)
       }
     }
   }
@@ -113,7 +113,7 @@ internal spec fn Arrival.fills_its_hole(
       if earlier.is_pending(number) and @before.options.is_sent_as(number, @sequence) {
         outcome is :reordered(filled)
           and filled == number
-          and counts.reordered == @counted.reordered + 1
+          and counts.reordered == @counts_before.reordered + 1
           and after.current is some(run)
           and not run.is_pending(number)
       }
@@ -133,10 +133,10 @@ internal spec fn Arrival.is_counted_as(
   released = @before.held_count() + Int(outcome is :held) - after.held_count()
   (outcome is :held) == (after.holds(@sequence) and not is_repeat)
     and (if is_repeat { outcome is :duplicate(number) and number == @sequence } else { true })
-    and counts.reordered == @counted.reordered + Int(outcome is :reordered(_))
-    and counts.duplicates == @counted.duplicates + Int(outcome is :duplicate(_))
-    and counts.too_late == @counted.too_late + Int(outcome is :too_late(_))
-    and counts.strays == @counted.strays + released - Int(outcome is :restarted(_))
+    and counts.reordered == @counts_before.reordered + Int(outcome is :reordered(_))
+    and counts.duplicates == @counts_before.duplicates + Int(outcome is :duplicate(_))
+    and counts.too_late == @counts_before.too_late + Int(outcome is :too_late(_))
+    and counts.strays == @counts_before.strays + released - Int(outcome is :restarted(_))
 }
 
 // A reordered message is displaced by how far it's behind the highest number, which is at least 1
@@ -145,10 +145,10 @@ internal spec fn Arrival.measures_displacement(self, outcome: Outcome, counts: C
   if outcome is :reordered(number) {
     @before.current is some(run)
       and 0 < run.highest - number < @before.options.window
-      and counts.displacement_sum == @counted.displacement_sum + (run.highest - number)
-      and counts.max_displacement == max(@counted.max_displacement, run.highest - number)
+      and counts.displacement_sum == @counts_before.displacement_sum + (run.highest - number)
+      and counts.max_displacement == max(@counts_before.max_displacement, run.highest - number)
   } else {
-    counts.has_same_reordering(@counted)
+    counts.has_same_reordering(@counts_before)
   }
 }
 
@@ -173,9 +173,9 @@ internal spec fn Arrival.measures_jitter(
   }
 
   if outcome is :in_order(_) | :reordered(_) | :restarted(_) {
-    is_measured and counts.max_jitter == max(@counted.max_jitter, after.jitter.estimate())
+    is_measured and counts.max_jitter == max(@counts_before.max_jitter, after.jitter.estimate())
   } else {
-    identical(after.jitter, @before.jitter) and counts.max_jitter == @counted.max_jitter
+    identical(after.jitter, @before.jitter) and counts.max_jitter == @counts_before.max_jitter
   }
 }
 
@@ -190,7 +190,7 @@ internal spec fn Arrival.measures_delay(
 ) -> Bool {
   after.current is some(run) and match outcome {
     :restarted(number) => {
-      run.has_judged(number, counts, SpecSet<Int>(), @counted)
+      run.has_judged(number, counts, SpecSet<Int>(), @counts_before)
         and any jump in @before.jumps.oldest_first() {
           jump.sequence == number - 1 and after.timings() == [jump.timing, @timing]
         }
@@ -198,13 +198,14 @@ internal spec fn Arrival.measures_delay(
     :in_order(number) | :reordered(number) => {
       if @before.current is some(earlier) and not @is_return() {
         after.timings() == @before.timings() + [@timing]
-          and run.has_judged(number, counts, earlier.history().overdue, @counted)
+          and run.has_judged(number, counts, earlier.history().overdue, @counts_before)
       } else {
-        after.timings() == [@timing] and run.has_judged(number, counts, SpecSet<Int>(), @counted)
+        after.timings() == [@timing]
+          and run.has_judged(number, counts, SpecSet<Int>(), @counts_before)
       }
     }
     :duplicate(_) | :too_late(_) | :held => {
-      identical(after.current, @before.current) and counts.has_same_delays(@counted)
+      identical(after.current, @before.current) and counts.has_same_delays(@counts_before)
     }
   }
 }
@@ -232,8 +233,8 @@ internal spec fn Arrival.settles_losses(
   if outcome is not :restarted(_) and not @is_return() and @before.current is some(earlier) {
     after.current is some(run)
       and run.history()
-        .has_settled(earlier.first_unsettled(), run.first_unsettled(), counts, @counted)
+        .accounts_for(earlier.first_unsettled(), run.first_unsettled(), counts, @counts_before)
   } else {
-    @before.has_settled_run(counts, @counted)
+    @before.accounts_for_run_end(counts, @counts_before)
   }
 }

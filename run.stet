@@ -54,7 +54,8 @@ internal fn Run.record(edit self, number: Int, timing: Timing, edit counts: Coun
   claim @is_valid() and @is_in_step(counts, old self, old counts)
   claim counts.has_same_arrivals(old counts)
   claim @has_recorded(number, result, counts, old self, old counts)
-  claim @history().has_settled((old self).first_unsettled(), @first_unsettled(), counts, old counts)
+  claim @history()
+    .accounts_for((old self).first_unsettled(), @first_unsettled(), counts, old counts)
   claim @deadline == old @deadline
   claim @baseline.span == old @baseline.span and @baseline.age == old @baseline.age
   claim if result is :in_order(_) | :reordered(_) {
@@ -100,7 +101,7 @@ internal fn Run.record(edit self, number: Int, timing: Timing, edit counts: Coun
 internal fn Run.settle(edit self, edit counts: Counts) -> Int {
   proved require @is_valid()
   claim @is_valid() and @is_in_step(counts, old self, old counts)
-  claim @has_settled_early(counts, old self, old counts) and counts.only_lost_since(old counts)
+  claim @has_stopped_waiting(counts, old self, old counts) and counts.only_lost_since(old counts)
   claim result == (old self).window.hole_count() and counts.lost == old counts.lost + result
   claim if old @window.unsettled == 0 { identical(self, old self) and counts == old counts }
 
@@ -109,13 +110,13 @@ internal fn Run.settle(edit self, edit counts: Counts) -> Int {
   spec first = @first_unsettled()
   while @window.unsettled > 0 {
     // The counts have all the numbers that this call has settled so far.
-    invariant history.has_settled(first, @first_unsettled(), counts, old counts)
+    invariant history.accounts_for(first, @first_unsettled(), counts, old counts)
     invariant @is_valid() and first <= @first_unsettled()
     invariant counts.lost + counts.pending == old counts.lost + old counts.pending
 
-    spec (next, open, misses, counted) = (@first_unsettled(), @open_losses, @open_dropout, counts)
+    spec (next, open, misses, midway) = (@first_unsettled(), @open_losses, @open_dropout, counts)
     @count(@window.settle_next(), edit counts)
-    proof settles_next(history, first, next, open, misses, counts, counted, old counts)
+    proof settles_next(history, first, next, open, misses, counts, midway, old counts)
   }
 
   counts.lost - lost
@@ -130,12 +131,12 @@ internal fn Run.finish(take self, edit counts: Counts) {
   claim counts.open_misses == old counts.open_misses - (old self).open_misses()
   spec history = (old self).history()
   spec first = (old self).first_unsettled()
-  claim history.has_settled(first, old @highest + 2, counts, old counts)
+  claim history.accounts_for(first, old @highest + 2, counts, old counts)
 
   _ = @settle(edit counts)
-  spec (misses, counted) = (@open_dropout, counts)
+  spec (misses, midway) = (@open_dropout, counts)
   @count(:on_time, edit counts)
-  proof settles_next(history, first, @highest + 1, 0, misses, counts, counted, old counts)
+  proof settles_next(history, first, @highest + 1, 0, misses, counts, midway, old counts)
 }
 
 fn Run.judge(self, delay: Duration) -> Status {
@@ -150,7 +151,8 @@ inline fn Run.advance_to(edit self, number: Int, delay: Duration, edit counts: C
   claim counts.overdue == old counts.overdue + Int(@judge(delay) == :overdue)
   claim counts.max_delay == max(old counts.max_delay, delay)
   claim identical(@history(), (old self).history().with_number(number, @judge(delay) == :overdue))
-  claim @history().has_settled((old self).first_unsettled(), @first_unsettled(), counts, old counts)
+  claim @history()
+    .accounts_for((old self).first_unsettled(), @first_unsettled(), counts, old counts)
   claim @first_unsettled() == max((old self).first_unsettled(), @oldest())
   claim every other: Int {
     @is_pending(other)
@@ -189,18 +191,18 @@ inline fn Run.advance_to(edit self, number: Int, delay: Duration, edit counts: C
       @window.status(behind) == history.status(old @highest + done - behind)
     }
 
-    invariant history.has_settled(first, first + done - passed, counts, old counts)
+    invariant history.accounts_for(first, first + done - passed, counts, old counts)
     invariant history.has_gap(@open_losses, first + done - passed)
     invariant history.has_misses(@open_dropout, first + done - passed)
 
-    spec (open, misses, counted) = (@open_losses, @open_dropout, counts)
+    spec (open, misses, midway) = (@open_losses, @open_dropout, counts)
     @count(@window.slide(:hole), edit counts)
-    proof settles_next(history, first, oldest + done, open, misses, counts, counted, old counts)
+    proof settles_next(history, first, oldest + done, open, misses, counts, midway, old counts)
   }
 
   // By now the window is all holes, so sliding in more would leave it as it is.
   if skipped > @window.size {
-    spec counted = counts
+    spec midway = counts
     @lose(skipped - @window.size, edit counts)
     proof settles_stretch(
       history,
@@ -208,17 +210,17 @@ inline fn Run.advance_to(edit self, number: Int, delay: Duration, edit counts: C
       oldest + @window.size,
       skipped - @window.size,
       counts,
-      counted,
+      midway,
       old counts,
     )
   }
 
-  if @window.has_settled_numbers() {
+  if @window.is_oldest_settled() {
     @window.slide_past_settled(status)
   } else {
-    spec (open, misses, counted) = (@open_losses, @open_dropout, counts)
+    spec (open, misses, midway) = (@open_losses, @open_dropout, counts)
     @count(@window.slide(status), edit counts)
-    proof settles_next(history, first, oldest + skipped, open, misses, counts, counted, old counts)
+    proof settles_next(history, first, oldest + skipped, open, misses, counts, midway, old counts)
   }
 
   @highest = number
@@ -341,7 +343,7 @@ internal spec fn Run.has_recorded(
   outcome: Outcome,
   counts: Counts,
   before: Run,
-  counted: Counts,
+  counts_before: Counts,
 ) -> Bool {
   is_received = outcome is :in_order(_) | :reordered(_)
   before.is_outcome(number, outcome)
@@ -352,10 +354,10 @@ internal spec fn Run.has_recorded(
     and @highest == max(before.highest, number)
     and @first_unsettled() == max(before.first_unsettled(), @oldest())
     and @lowest == (if is_received { min(before.lowest, number) } else { before.lowest })
-    and counts.expected == counted.expected + @range_size() - before.range_size()
-    and counts.received == counted.received + Int(is_received)
-    and counts.reordered == counted.reordered + Int(outcome is :reordered(_))
-    and (outcome is :in_order(_) or counts.lost == counted.lost)
+    and counts.expected == counts_before.expected + @range_size() - before.range_size()
+    and counts.received == counts_before.received + Int(is_received)
+    and counts.reordered == counts_before.reordered + Int(outcome is :reordered(_))
+    and (outcome is :in_order(_) or counts.lost == counts_before.lost)
     and every other: Int {
       was_missing = before.is_pending(other) or not before.is_in_range(other)
       @is_pending(other)
@@ -365,9 +367,14 @@ internal spec fn Run.has_recorded(
 
 // Whether this run and its counts are what a call of settle should make of the earlier ones. Each
 // unsettled number is counted as if it had left the window, and what the run received is kept.
-internal spec fn Run.has_settled_early(self, counts: Counts, before: Run, counted: Counts) -> Bool {
+internal spec fn Run.has_stopped_waiting(
+  self,
+  counts: Counts,
+  before: Run,
+  counts_before: Counts,
+) -> Bool {
   @first_unsettled() == @highest + 1
-    and before.history().has_settled(before.first_unsettled(), @highest + 1, counts, counted)
+    and before.history().accounts_for(before.first_unsettled(), @highest + 1, counts, counts_before)
     and identical(self, Run {
       ..before,
       window: @window,
@@ -383,22 +390,22 @@ internal spec fn Run.has_judged(
   number: Int,
   counts: Counts,
   earlier: SpecSet<Int>,
-  counted: Counts,
+  counts_before: Counts,
 ) -> Bool {
   delay = last_delay(@baseline.timings, @baseline.span, @baseline.age)
   is_overdue = delay > (@deadline else delay)
   identical(@overdue, if is_overdue { earlier.with_key(number) } else { earlier })
-    and counts.overdue == counted.overdue + Int(is_overdue)
-    and counts.max_delay == max(counted.max_delay, delay)
+    and counts.overdue == counts_before.overdue + Int(is_overdue)
+    and counts.max_delay == max(counts_before.max_delay, delay)
 }
 
 // Whether the counts have changed by just as much as the run has.
-spec fn Run.is_in_step(self, counts: Counts, before: Run, counted: Counts) -> Bool {
+spec fn Run.is_in_step(self, counts: Counts, before: Run, counts_before: Counts) -> Bool {
   @window.size == before.window.size
-    and counts.expected - counted.expected == @range_size() - before.range_size()
-    and counts.pending - counted.pending == @window.hole_count() - before.window.hole_count()
-    and counts.open_losses - counted.open_losses == @open_losses - before.open_losses
-    and counts.open_misses - counted.open_misses == @open_misses() - before.open_misses()
-    and counts.lost >= counted.lost
-    and (counts.numbers_add_up() or not counted.numbers_add_up())
+    and counts.expected - counts_before.expected == @range_size() - before.range_size()
+    and counts.pending - counts_before.pending == @window.hole_count() - before.window.hole_count()
+    and counts.open_losses - counts_before.open_losses == @open_losses - before.open_losses
+    and counts.open_misses - counts_before.open_misses == @open_misses() - before.open_misses()
+    and counts.lost >= counts_before.lost
+    and (counts.numbers_add_up() or not counts_before.numbers_add_up())
 }

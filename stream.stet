@@ -35,7 +35,7 @@ internal fn Stream.record(
 ) -> Outcome {
   require 0 <= sequence < @options.modulus
   proved require @is_valid() and counts.adds_up()
-  spec arrival = Arrival { sequence, timing, before: old self, counted: old counts }
+  spec arrival = Arrival { sequence, timing, before: old self, counts_before: old counts }
   claim @is_valid() and @is_in_step(counts, old self, old counts)
   claim counts.adds_up() and counts.arrivals == old counts.arrivals + 1
   claim arrival.starts_range(result, self, counts)
@@ -72,7 +72,7 @@ internal fn Stream.record(
 internal fn Stream.settle(edit self, edit counts: Counts) -> Int {
   proved require @is_valid()
   claim @is_valid() and @is_in_step(counts, old self, old counts)
-  claim @has_settled_early(counts, old self, old counts) and counts.only_lost_since(old counts)
+  claim @has_only_settled(counts, old self, old counts) and counts.only_lost_since(old counts)
   claim result == (old self).hole_count() and counts.lost == old counts.lost + result
   claim if old @current is some(run) and run.window.unsettled == 0 {
     identical(self, old self) and counts == old counts
@@ -87,7 +87,7 @@ internal fn Stream.finish(edit self, edit counts: Counts) {
   claim @current is none and @jumps.size == 0 and @is_in_step(counts, old self, old counts)
   claim counts.adds_up() or not (old counts).adds_up()
   claim counts.expected == old counts.expected and counts.received == old counts.received
-  claim (old self).has_settled_run(counts, old counts)
+  claim (old self).accounts_for_run_end(counts, old counts)
   claim counts.has_same_reordering(old counts) and counts.has_same_delays(old counts)
   claim identical(@jitter, old @jitter) and counts.max_jitter == old counts.max_jitter
   claim counts.arrivals == old counts.arrivals and counts.restarts == old counts.restarts
@@ -234,40 +234,41 @@ internal spec fn Stream.timings(self) -> [Timing] {
 
 internal spec fn Stream.held_count(self) -> Int { @jumps.size }
 
-// Whether counts has the losses and dropouts of counted, and those of every number that's still
-// unsettled. The number above the highest stands for the run's end, which ends its last dropout.
-internal spec fn Stream.has_settled_run(self, counts: Counts, counted: Counts) -> Bool {
+// Whether ending the current run makes just the losses and dropouts that counts has and
+// counts_before doesn't. The number above the highest stands for the run's end, which ends its last
+// dropout.
+internal spec fn Stream.accounts_for_run_end(self, counts: Counts, counts_before: Counts) -> Bool {
   if @current is some(run) {
-    run.history().has_settled(run.first_unsettled(), run.highest + 2, counts, counted)
+    run.history().accounts_for(run.first_unsettled(), run.highest + 2, counts, counts_before)
   } else {
-    counts.has_lost(0, counted) and counts.has_closed_dropout(0, counted)
+    counts.has_lost(0, counts_before) and counts.has_closed_dropout(0, counts_before)
   }
 }
 
 // Whether the current run has been settled, if there is one, and the rest is as it was.
-internal spec fn Stream.has_settled_early(
+internal spec fn Stream.has_only_settled(
   self,
   counts: Counts,
   before: Stream,
-  counted: Counts,
+  counts_before: Counts,
 ) -> Bool {
   identical(self, Stream { ..before, current: @current })
     and if before.current is some(earlier) {
-      @current is some(run) and run.has_settled_early(counts, earlier, counted)
+      @current is some(run) and run.has_stopped_waiting(counts, earlier, counts_before)
     } else {
-      @current is none and counts == counted
+      @current is none and counts == counts_before
     }
 }
 
 // Whether the counts have changed by just as much as the stream has.
-spec fn Stream.is_in_step(self, counts: Counts, before: Stream, counted: Counts) -> Bool {
+spec fn Stream.is_in_step(self, counts: Counts, before: Stream, counts_before: Counts) -> Bool {
   @options == before.options
-    and counts.pending - counted.pending == @hole_count() - before.hole_count()
-    and counts.open_losses - counted.open_losses == @open_losses() - before.open_losses()
-    and counts.open_misses - counted.open_misses == @open_misses() - before.open_misses()
-    and counts.held - counted.held == @held_count() - before.held_count()
-    and counts.lost >= counted.lost
-    and (counts.numbers_add_up() or not counted.numbers_add_up())
+    and counts.pending - counts_before.pending == @hole_count() - before.hole_count()
+    and counts.open_losses - counts_before.open_losses == @open_losses() - before.open_losses()
+    and counts.open_misses - counts_before.open_misses == @open_misses() - before.open_misses()
+    and counts.held - counts_before.held == @held_count() - before.held_count()
+    and counts.lost >= counts_before.lost
+    and (counts.numbers_add_up() or not counts_before.numbers_add_up())
 }
 
 // Whether the earlier run has been settled, and a new one has received all of lowest..=highest.
@@ -277,21 +278,21 @@ spec fn Stream.has_begun_run(
   highest: Int,
   counts: Counts,
   before: Stream,
-  counted: Counts,
+  counts_before: Counts,
 ) -> Bool {
   @current is some(run)
     and run.lowest == lowest
     and run.highest == highest
     and run.first_unsettled() == run.oldest()
-    and run.has_judged(highest, counts, SpecSet<Int>(), counted)
+    and run.has_judged(highest, counts, SpecSet<Int>(), counts_before)
     and @jumps.size == 0
-    and @is_in_step(counts, before, counted)
-    and before.has_settled_run(counts, counted)
-    and counts.expected == counted.expected + run.range_size()
-    and counts.received == counted.received + run.range_size()
-    and counts.lost == counted.lost + before.hole_count()
-    and counts.has_same_reordering(counted)
-    and counts.max_jitter == counted.max_jitter
+    and @is_in_step(counts, before, counts_before)
+    and before.accounts_for_run_end(counts, counts_before)
+    and counts.expected == counts_before.expected + run.range_size()
+    and counts.received == counts_before.received + run.range_size()
+    and counts.lost == counts_before.lost + before.hole_count()
+    and counts.has_same_reordering(counts_before)
+    and counts.max_jitter == counts_before.max_jitter
 }
 
 // Whether a number in the window, arriving as sequence, would be mistaken for a restart.

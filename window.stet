@@ -76,7 +76,7 @@ internal inline fn Window.slide(edit self, status: Status) -> Status {
 // Takes in the next number and drops a settled one. This is apart from slide, since a test there
 // would slow every long gap.
 internal fn Window.slide_past_settled(edit self, status: Status) {
-  require @has_settled_numbers()
+  require @is_oldest_settled()
   claim @size == old @size and @status(0) == status and @unsettled == old @unsettled + 1
   claim every behind in 1..@size { @status(behind) == (old self).status(behind - 1) }
   claim @has_swapped(:on_time, status, old self)
@@ -89,7 +89,7 @@ internal fn Window.slide_past_settled(edit self, status: Status) {
   proof count_after_slide(old self, self, :overdue, @unsettled)
 }
 
-internal fn Window.has_settled_numbers(self) -> Bool { @unsettled < @size }
+internal fn Window.is_oldest_settled(self) -> Bool { @unsettled < @size }
 
 // Settles the oldest number that's still unsettled, and returns its status. It stays in the window.
 internal fn Window.settle_next(edit self) -> Status {
