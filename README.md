@@ -158,7 +158,7 @@ Times alone can't tell drift from a queue that grows slowly, so the age decides 
 ## Restarts and returns
 A meter holds up to four different huge jumps, and `held` counts them. The first of these that fits decides an arrival:
 1. The number after any held jump confirms that jump, even if that number is itself held. That's a restart, and the other held jumps become strays.
-2. A repeat of a held jump is a duplicate. The jump keeps its first copy's times and age.
+2. A repeat of a held jump is a duplicate. The jump keeps its first copy's times, and its place in line.
 3. Another huge jump is held. If four were held already, the oldest becomes a stray.
 4. Anything else makes every held jump a stray, as `finish` does, and is then counted as usual, or as a return.
 

@@ -1,8 +1,7 @@
 // Measures each message's delay from the quickest recent one in its run. The two clocks may
 // disagree and drift, so a transit time means nothing by itself.
 
-// When a message was sent, and its arrival time less that.
-internal data Timing { sent: Duration, transit: Duration }
+import ./timing { Timing, time_between }
 
 // The messages are taken in blocks, so two minimums are all that has to be kept. A block has at
 // most span messages, and none that was sent more than age after its first.
@@ -107,11 +106,6 @@ spec fn blocks(timings: [Timing], span: Int, age: Duration) -> Blocks {
   } else {
     found
   }
-}
-
-// Returns how many microseconds later the second was sent.
-internal spec fn time_between(first: Timing, second: Timing) -> Int {
-  second.sent.micros() - first.sent.micros()
 }
 
 // Returns the least transit time of those at or after a position.

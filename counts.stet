@@ -202,7 +202,7 @@ internal spec fn Counts.only_lost_since(self, before: Counts) -> Bool {
     }
 }
 
-// Whether the fields that a Meter counts for itself, and a Run doesn't, are as they were.
+// Whether the fields that a Stream and its Jumps count, and a Run doesn't, are as they were.
 internal spec fn Counts.has_same_arrivals(self, before: Counts) -> Bool {
   @arrivals == before.arrivals
     and @duplicates == before.duplicates

@@ -1,7 +1,7 @@
 // The huge jumps that are waiting to be confirmed.
 
-import ./baseline { Timing }
 import ./counts { Counts }
+import ./timing { Timing }
 
 const capacity = 4
 

@@ -3,11 +3,11 @@
 
 pub module
 
-import ./baseline { Timing }
 import ./counts
 import ./options
 import ./run
 import ./stream { Arrival, Stream }
+import ./timing { Timing }
 
 pub type Counts = counts.Counts
 pub type InvalidOptions = options.InvalidOptions

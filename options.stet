@@ -8,7 +8,8 @@ const max_modulus = 1 << 32
 pub data Options {
   // Sequence numbers run from 0 to modulus - 1, and then start again at 0.
   modulus: Int = 65_536,
-  // How many numbers are tracked, at one bit each. That's the highest and those just below it.
+  // How many numbers are tracked. That's the highest and those just below it. Each takes one bit,
+  // or two with a deadline.
   window: Int = 64,
   // A number that's further than this behind the highest is a huge jump.
   max_behind: Int = 100,

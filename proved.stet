@@ -1,10 +1,11 @@
 // Laws about one call, or several in a row. Each names a harm, and says nothing of how the
 // stream avoids it. This file is only here for its proofs.
 
-import ./baseline { Timing, begins_afresh, time_between }
+import ./baseline { begins_afresh }
 import ./counts { Counts }
 import ./options { Options, steps_together }
 import ./stream { Stream }
+import ./timing { Timing, time_between }
 
 // If the old numbers carry on just after a restart, then it was only stale messages. The step back
 // up to them loses nothing, and leaves no hole to be lost later.

@@ -211,7 +211,7 @@ internal spec fn Arrival.measures_delay(
 }
 
 // The newest four different jumps are held, until a restart or an arrival that's no huge jump. Each
-// keeps the times and the age of its first copy.
+// keeps the times of its first copy, and its place in line.
 internal spec fn Arrival.holds_newest_jumps(self, after: Stream) -> Bool {
   if @before.is_confirmed_by(@sequence) or not @before.is_huge_jump(@sequence) {
     after.held_count() == 0

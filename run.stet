@@ -1,9 +1,10 @@
 // Follows one unbroken run of a sender's numbers, which are already extended.
 
-import ./baseline { Baseline, Timing, last_delay }
+import ./baseline { Baseline, last_delay }
 import ./counts { Counts }
 import ./history { History, settles_next, settles_stretch }
 import ./options { Options }
+import ./timing { Timing }
 import ./window { Status, Window }
 
 // What became of a message. A case's Int is the extended number, which doesn't wrap.

@@ -3,13 +3,13 @@
 
 part rules
 
-import ./baseline { Timing }
 import ./counts { Counts }
 import ./history { settles_nothing }
 import ./jitter { Jitter }
 import ./jumps { Jump, Jumps }
 import ./options { Options }
 import ./run { Outcome, Run }
+import ./timing { Timing }
 
 internal type Stream {
   internal readonly options: Options,
