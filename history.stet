@@ -12,6 +12,16 @@ internal spec data History {
   overdue: SpecSet<Int>,
 }
 
+// Returns the history of a run that has received just one number, on time.
+internal spec fn History.of(number: Int) -> History {
+  History {
+    lowest: number,
+    highest: number,
+    received: SpecSet<Int>().with_key(number),
+    overdue: SpecSet<Int>(),
+  }
+}
+
 // Whether the range is just wide enough for the numbers that were received, and only those are
 // overdue.
 internal spec fn History.is_valid(self) -> Bool {
@@ -183,6 +193,37 @@ internal proof fn settles_stretch(
     all_but_one = Counts { ..counts, lost: counts.lost - 1 }
     settles_stretch(history, from, next, count - 1, all_but_one, counts_midway, counts_before)
   }
+}
+
+// Settling some numbers, and then those just after them, is the same as settling them all.
+internal proof fn settles_in_turn(
+  history: History,
+  from: Int,
+  next: Int,
+  to: Int,
+  counts: Counts,
+  counts_midway: Counts,
+  counts_before: Counts,
+) {
+  require from <= next <= to
+  require history.accounts_for(from, next, counts_midway, counts_before)
+  require history.accounts_for(next, to, counts, counts_midway)
+  claim history.accounts_for(from, to, counts, counts_before)
+
+  longest_in_turn(history, from, next, to, counts_before)
+}
+
+proof fn longest_in_turn(history: History, from: Int, next: Int, to: Int, before: Counts) {
+  decreases to - next
+  require from <= next <= to
+
+  spec burst = history.longest_burst(from, next, before.max_burst)
+  spec dropout = history.longest_dropout(from, next, before.max_dropout)
+  claim history.longest_burst(from, to, before.max_burst) == history.longest_burst(next, to, burst)
+  claim history.longest_dropout(from, to, before.max_dropout)
+    == history.longest_dropout(next, to, dropout)
+
+  if to > next { longest_in_turn(history, from, next, to - 1, before) }
 }
 
 // Nothing is settled by a number at or below the range's low end.

@@ -107,7 +107,7 @@ pub fn Meter.settle(edit self) -> Int {
 
   // The only open misses are those that reach the highest number.
   claim if @stream.current is some(run) {
-    run.history().has_misses(@totals().open_misses, run.highest + 1)
+    run.history.has_misses(@totals().open_misses, run.highest + 1)
   }
 
   // Settling is neither an arrival nor a report.

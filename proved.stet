@@ -182,6 +182,6 @@ spec fn has_same_past(stream: Stream, before: Stream) -> Bool {
     and run.lowest == earlier.lowest
     and every number: Int {
       number > earlier.highest
-        or run.history().received.has(number) == earlier.history().received.has(number)
+        or run.history.received.has(number) == earlier.history.received.has(number)
     }
 }

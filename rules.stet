@@ -198,7 +198,7 @@ internal spec fn Arrival.measures_delay(
     :in_order(number) | :reordered(number) => {
       if @before.current is some(earlier) and not @is_return() {
         after.timings() == @before.timings() + [@timing]
-          and run.has_judged(number, counts, earlier.history().overdue, @counts_before)
+          and run.has_judged(number, counts, earlier.history.overdue, @counts_before)
       } else {
         after.timings() == [@timing]
           and run.has_judged(number, counts, SpecSet<Int>(), @counts_before)
@@ -232,8 +232,12 @@ internal spec fn Arrival.settles_losses(
 ) -> Bool {
   if outcome is not :restarted(_) and not @is_return() and @before.current is some(earlier) {
     after.current is some(run)
-      and run.history()
-        .accounts_for(earlier.first_unsettled(), run.first_unsettled(), counts, @counts_before)
+      and run.history.accounts_for(
+        earlier.first_unsettled(),
+        run.first_unsettled(),
+        counts,
+        @counts_before,
+      )
   } else {
     @before.accounts_for_run_end(counts, @counts_before)
   }

@@ -2,7 +2,7 @@
 
 import ./baseline { Baseline, last_delay }
 import ./counts { Counts }
-import ./history { History, settles_next, settles_stretch }
+import ./history { History, settles_in_turn, settles_next, settles_stretch }
 import ./options { Options }
 import ./timing { Timing }
 import ./window { Status, Window }
@@ -29,9 +29,8 @@ internal type Run {
   internal readonly open_dropout: Int = 0,
   internal readonly baseline: Baseline,
   internal readonly deadline: Duration?,
-  // The meter doesn't store these. They're only for proofs.
-  received: ProofOnly<SpecSet<Int>>,
-  overdue: ProofOnly<SpecSet<Int>>,
+  // The meter doesn't store this. It's only for proofs.
+  internal readonly history: ProofOnly<History>,
 }
 
 internal fn Run.start(number: Int, timing: Timing, options: Options, edit counts: Counts) -> Run {
@@ -45,8 +44,7 @@ internal fn Run.start(number: Int, timing: Timing, options: Options, edit counts
     window: Window.new(options.window),
     baseline: Baseline.new(options.baseline_span, options.baseline_age, timing),
     deadline: options.deadline,
-    received: proof_only(SpecSet<Int>().with_key(number)),
-    overdue: proof_only(SpecSet<Int>()),
+    history: proof_only(History.of(number)),
   }
 }
 
@@ -55,13 +53,12 @@ internal fn Run.record(edit self, number: Int, timing: Timing, edit counts: Coun
   claim @is_valid() and @is_in_step(counts, old self, old counts)
   claim counts.has_same_arrivals(old counts)
   claim @has_recorded(number, result, counts, old self, old counts)
-  claim @history()
-    .accounts_for((old self).first_unsettled(), @first_unsettled(), counts, old counts)
+  claim @history.accounts_for((old self).first_unsettled(), @first_unsettled(), counts, old counts)
   claim @deadline == old @deadline
   claim @baseline.span == old @baseline.span and @baseline.age == old @baseline.age
   claim if result is :in_order(_) | :reordered(_) {
     @baseline.timings == old @baseline.timings + [timing]
-      and @has_judged(number, counts, old @overdue, old counts)
+      and @has_judged(number, counts, old @history.overdue, old counts)
   } else {
     identical(self, old self) and counts.has_same_delays(old counts)
   }
@@ -74,7 +71,9 @@ internal fn Run.record(edit self, number: Int, timing: Timing, edit counts: Coun
   }
 
   if number > @highest {
-    @advance_to(number, @baseline.add(timing), edit counts)
+    counts.add_pending(number - @highest)
+    status = @receive(number, timing, edit counts)
+    @advance_to(number, status, edit counts)
     return :in_order(number)
   }
 
@@ -87,12 +86,8 @@ internal fn Run.record(edit self, number: Int, timing: Timing, edit counts: Coun
 
   if number < @lowest { @extend_down_to(number, edit counts) }
   if not @window.is_hole(behind) { return :duplicate(number) }
-  delay = @baseline.add(timing)
-  status = @judge(delay)
+  status = @receive(number, timing, edit counts)
   @window.set(behind, status)
-  counts.receive(delay, status == :overdue)
-  @received = proof_only(@received.with_key(number))
-  @overdue = proof_only(if status == :overdue { @overdue.with_key(number) } else { @overdue })
   counts.add_reordered(behind)
   :reordered(number)
 }
@@ -107,17 +102,16 @@ internal fn Run.settle(edit self, edit counts: Counts) -> Int {
   claim if old @window.unsettled == 0 { identical(self, old self) and counts == old counts }
 
   lost = counts.lost
-  spec history = @history()
   spec first = @first_unsettled()
   while @window.unsettled > 0 {
     // The counts have all the numbers that this call has settled so far.
-    invariant history.accounts_for(first, @first_unsettled(), counts, old counts)
+    invariant @history.accounts_for(first, @first_unsettled(), counts, old counts)
     invariant @is_valid() and first <= @first_unsettled()
     invariant counts.lost + counts.pending == old counts.lost + old counts.pending
 
     spec (next, open, misses, midway) = (@first_unsettled(), @open_losses, @open_dropout, counts)
     @count(@window.settle_next(), edit counts)
-    proof settles_next(history, first, next, open, misses, counts, midway, old counts)
+    proof settles_next(@history, first, next, open, misses, counts, midway, old counts)
   }
 
   counts.lost - lost
@@ -130,7 +124,7 @@ internal fn Run.finish(take self, edit counts: Counts) {
   claim counts.pending == old counts.pending - (old self).window.hole_count()
   claim counts.open_losses == old counts.open_losses - old @open_losses
   claim counts.open_misses == old counts.open_misses - (old self).open_misses()
-  spec history = (old self).history()
+  spec history = (old self).history
   spec first = (old self).first_unsettled()
   claim history.accounts_for(first, old @highest + 2, counts, old counts)
 
@@ -140,94 +134,90 @@ internal fn Run.finish(take self, edit counts: Counts) {
   proof settles_next(history, first, @highest + 1, 0, misses, counts, midway, old counts)
 }
 
-fn Run.judge(self, delay: Duration) -> Status {
-  if @deadline is some(deadline) and delay > deadline { :overdue } else { :on_time }
+// Judges a pending number's message, and counts it as received. The caller has to put the status
+// that this returns in the window.
+inline fn Run.receive(edit self, number: Int, timing: Timing, edit counts: Counts) -> Status {
+  delay = @baseline.add(timing)
+  is_overdue = @deadline is some(deadline) and delay > deadline
+  counts.receive(delay, is_overdue)
+  @history = proof_only(@history.with_number(number, is_overdue))
+  if is_overdue { :overdue } else { :on_time }
 }
 
-inline fn Run.advance_to(edit self, number: Int, delay: Duration, edit counts: Counts) {
-  proved require @is_valid() and number > @highest
-  claim @is_valid() and @is_in_step(counts, old self, old counts)
-  claim counts.has_same_arrivals(old counts) and counts.has_same_reordering(old counts)
-  claim counts.received == old counts.received + 1
-  claim counts.overdue == old counts.overdue + Int(@judge(delay) == :overdue)
-  claim counts.max_delay == max(old counts.max_delay, delay)
-  claim identical(@history(), (old self).history().with_number(number, @judge(delay) == :overdue))
-  claim @history()
-    .accounts_for((old self).first_unsettled(), @first_unsettled(), counts, old counts)
-  claim @first_unsettled() == max((old self).first_unsettled(), @oldest())
-  claim every other: Int {
-    @is_pending(other)
-      == (@is_in_window(other) and (old @highest < other < number or (old self).is_pending(other)))
-  }
+// Moves the window up to a number that has just been received.
+inline fn Run.advance_to(edit self, number: Int, status: Status, edit counts: Counts) {
+  proved require number == @history.highest and status == @history.status(number)
+  proved require @can_take_in(number - @highest - 1, :hole)
+  claim @highest == number and @has_moved_to(number, counts, old self, old counts)
+  claim @has_added(number - old @highest - 1, Int(status == :overdue), counts, old self, old counts)
 
-  status = @judge(delay)
-  skipped = number - @highest - 1
-  counts.add_pending(skipped + 1)
-  spec opened = counts
-  spec history = @history().with_number(number, status == :overdue)
-  spec oldest = @oldest()
   spec first = @first_unsettled()
+  gap = number - @highest - 1
+  if gap > 0 { @skip(gap, edit counts) }
+  spec (next, midway) = (@first_unsettled(), counts)
+  @take_in(status, edit counts)
+  proof settles_in_turn(@history, first, next, @first_unsettled(), counts, midway, old counts)
+}
 
-  // The settled numbers leave the window first, and aren't counted again.
-  passed = min(skipped, @window.size - @window.unsettled)
+// Moves the window up over a gap of this many holes.
+fn Run.skip(edit self, gap: Int, edit counts: Counts) {
+  proved require @can_take_in(gap, :hole)
+  claim @highest == old @highest + gap and @has_taken_in(gap, :hole, counts, old self, old counts)
+
+  spec first = @first_unsettled()
+  @take_in_holes(min(gap, @window.size), edit counts)
+
+  // By now the window is all holes, so sliding in more would leave it as it is.
+  if gap > @window.size {
+    rest = gap - @window.size
+    spec (next, midway) = (@first_unsettled(), counts)
+    @lose(rest, edit counts)
+    @highest += rest
+    proof settles_stretch(@history, first, next, rest, counts, midway, old counts)
+  }
+}
+
+// Does what take_in would for each of this many holes, but with no test in the loops, since that
+// would slow every long gap.
+inline fn Run.take_in_holes(edit self, count: Int, edit counts: Counts) {
+  proved require @can_take_in(count, :hole)
+  claim @highest == old @highest + count
+  claim @has_taken_in(count, :hole, counts, old self, old counts)
+
+  passed = min(count, @window.size - @window.unsettled)
   for done in 0..passed {
-    invariant @window.size == old @window.size and @window.unsettled == old @window.unsettled + done
-    invariant @window.hole_count() == (old self).window.hole_count() + done
-    invariant @window.overdue_count() == (old self).window.overdue_count()
-    invariant every behind in 0..@window.size {
-      @window.status(behind) == history.status(old @highest + done - behind)
-    }
+    invariant @has_taken_in(done, :hole, counts, old self, old counts)
 
     @window.slide_past_settled(:hole)
   }
 
-  for done in passed..min(skipped, @window.size) {
-    invariant counts.only_lost_since(opened) and @window.size == old @window.size
-    invariant @window.unsettled == old @window.unsettled + passed
-    invariant counts.pending - @window.hole_count()
-      == opened.pending - (old self).window.hole_count() - done
-    invariant counts.open_losses - @open_losses == opened.open_losses - old @open_losses
-    invariant counts.open_misses - @open_misses() == opened.open_misses - (old self).open_misses()
-    invariant every behind in 0..@window.size {
-      @window.status(behind) == history.status(old @highest + done - behind)
-    }
-
-    invariant history.accounts_for(first, first + done - passed, counts, old counts)
-    invariant history.has_gap(@open_losses, first + done - passed)
-    invariant history.has_misses(@open_dropout, first + done - passed)
+  spec (first, oldest) = ((old self).first_unsettled(), @oldest())
+  for done in passed..count {
+    invariant @has_taken_in(done, :hole, counts, old self, old counts)
 
     spec (open, misses, midway) = (@open_losses, @open_dropout, counts)
     @count(@window.slide(:hole), edit counts)
-    proof settles_next(history, first, oldest + done, open, misses, counts, midway, old counts)
+    proof settles_next(@history, first, oldest + done, open, misses, counts, midway, old counts)
   }
 
-  // By now the window is all holes, so sliding in more would leave it as it is.
-  if skipped > @window.size {
-    spec midway = counts
-    @lose(skipped - @window.size, edit counts)
-    proof settles_stretch(
-      history,
-      first,
-      oldest + @window.size,
-      skipped - @window.size,
-      counts,
-      midway,
-      old counts,
-    )
-  }
+  @highest += count
+}
+
+// Slides the next number into the window, and counts the one that leaves, unless that's settled and
+// so has been counted already.
+inline fn Run.take_in(edit self, status: Status, edit counts: Counts) {
+  proved require @can_take_in(1, status)
+  claim @highest == old @highest + 1 and @has_taken_in(1, status, counts, old self, old counts)
 
   if @window.is_oldest_settled() {
     @window.slide_past_settled(status)
   } else {
-    spec (open, misses, midway) = (@open_losses, @open_dropout, counts)
+    spec (next, open, misses) = (@oldest(), @open_losses, @open_dropout)
     @count(@window.slide(status), edit counts)
-    proof settles_next(history, first, oldest + skipped, open, misses, counts, midway, old counts)
+    proof settles_next(@history, next, next, open, misses, counts, old counts, old counts)
   }
 
-  @highest = number
-  counts.receive(delay, status == :overdue)
-  @received = proof_only(@received.with_key(number))
-  @overdue = proof_only(if status == :overdue { @overdue.with_key(number) } else { @overdue })
+  @highest += 1
 }
 
 // Counts the next number to be settled.
@@ -258,8 +248,8 @@ fn Run.extend_down_to(edit self, number: Int, edit counts: Counts) {
   proved require @is_valid() and @is_unsettled(number) and number < @lowest
   claim @window.unsettled == old @window.unsettled
   claim @highest == old @highest and @lowest == number and @is_in_step(counts, old self, old counts)
-  claim identical(@received, old @received) and @open_losses == old @open_losses
-  claim identical(@overdue, old @overdue) and @open_dropout == old @open_dropout
+  claim identical(@history, old @history)
+  claim @open_losses == old @open_losses and @open_dropout == old @open_dropout
   claim counts == Counts { ..old counts, expected: counts.expected, pending: counts.pending }
   claim every behind in 0..@window.size {
     @window.status(behind)
@@ -305,34 +295,95 @@ internal spec fn Run.range_size(self) -> Int { @highest - @lowest + 1 }
 
 internal spec fn Run.open_misses(self) -> Int { @open_dropout + @window.overdue_count() }
 
-internal spec fn Run.history(self) -> History {
-  History { lowest: @lowest, highest: @highest, received: @received, overdue: @overdue }
-}
-
 // Returns the lowest number in the window, which is the next to leave it.
 internal spec fn Run.oldest(self) -> Int { @highest - @window.size + 1 }
 
 // Returns the next number to be settled. That's the oldest, unless settle has been called.
 internal spec fn Run.first_unsettled(self) -> Int { @highest - @window.unsettled + 1 }
 
-// The window has the true status of each of its numbers. The open losses are the gap just below the
-// unsettled ones, and the open dropout is the missed numbers there.
 internal spec fn Run.is_valid(self) -> Bool {
-  @history().is_valid()
-    and @history().has_gap(@open_losses, @first_unsettled())
-    and @history().has_misses(@open_dropout, @first_unsettled())
-    and every behind in 0..@window.size {
-      @window.status(behind) == @history().status(@highest - behind)
-    }
+  @lowest == @history.lowest and @highest == @history.highest and @follows_history(@highest)
+}
+
+// Whether the window, if it ends at top, has the true status of each of its numbers. The open
+// losses are the gap just below the unsettled ones, and the open dropout is the missed numbers
+// there.
+spec fn Run.follows_history(self, top: Int) -> Bool {
+  @history.is_valid()
+    and @history.has_gap(@open_losses, top - @window.unsettled + 1)
+    and @history.has_misses(@open_dropout, top - @window.unsettled + 1)
+    and every behind in 0..@window.size { @window.status(behind) == @history.status(top - behind) }
+}
+
+// Whether the history goes on, above the window, with this many numbers of one status.
+spec fn Run.can_take_in(self, count: Int, status: Status) -> Bool {
+  @follows_history(@highest)
+    and 0 <= count <= @history.highest - @highest
+    and every number in @highest + 1..=@highest + count { @history.status(number) == status }
+}
+
+// Whether the window has moved up by this many numbers of one status.
+spec fn Run.has_taken_in(
+  self,
+  count: Int,
+  status: Status,
+  counts: Counts,
+  before: Run,
+  counts_before: Counts,
+) -> Bool {
+  holes = if status == :hole { count } else { 0 }
+  overdue = if status == :overdue { count } else { 0 }
+  @has_moved_to(before.highest + count, counts, before, counts_before)
+    and @has_added(holes, overdue, counts, before, counts_before)
+}
+
+// Whether the window now ends at top, and the counts have the unsettled numbers that left it.
+spec fn Run.has_moved_to(
+  self,
+  top: Int,
+  counts: Counts,
+  before: Run,
+  counts_before: Counts,
+) -> Bool {
+  first = top - @window.unsettled + 1
+  identical(self, Run {
+    ..before,
+    highest: @highest,
+    window: @window,
+    open_losses: @open_losses,
+    open_dropout: @open_dropout,
+  })
+    and @window.size == before.window.size
+    and @follows_history(top)
+    and first == max(before.first_unsettled(), top - @window.size + 1)
+    and @history.accounts_for(before.first_unsettled(), first, counts, counts_before)
+    and counts.only_lost_since(counts_before)
+}
+
+// Whether the counts have changed by just as much as the run has, but for the holes and overdue
+// numbers that came into the window. Those were counted beforehand.
+spec fn Run.has_added(
+  self,
+  holes: Int,
+  overdue: Int,
+  counts: Counts,
+  before: Run,
+  counts_before: Counts,
+) -> Bool {
+  counts.pending - counts_before.pending + holes
+      == @window.hole_count() - before.window.hole_count()
+    and counts.open_losses - counts_before.open_losses == @open_losses - before.open_losses
+    and counts.open_misses - counts_before.open_misses + overdue
+      == @open_misses() - before.open_misses()
 }
 
 spec fn Run.is_outcome(self, number: Int, outcome: Outcome) -> Bool {
   match outcome {
-    :in_order(n) => n == number and n > @highest and not @received.has(n)
-    :reordered(n) => n == number and @is_unsettled(n) and not @received.has(n)
-    :duplicate(n) => n == number and @is_in_window(n) and @received.has(n)
+    :in_order(n) => n == number and n > @highest and not @history.received.has(n)
+    :reordered(n) => n == number and @is_unsettled(n) and not @history.received.has(n)
+    :duplicate(n) => n == number and @is_in_window(n) and @history.received.has(n)
     :too_late(n) =>
-      n == number and (n < @oldest() or (n < @first_unsettled() and not @received.has(n)))
+      n == number and (n < @oldest() or (n < @first_unsettled() and not @history.received.has(n)))
     :held | :restarted(_) => false
   }
 }
@@ -349,8 +400,8 @@ internal spec fn Run.has_recorded(
   is_received = outcome is :in_order(_) | :reordered(_)
   before.is_outcome(number, outcome)
     and identical(
-      @received,
-      if is_received { before.received.with_key(number) } else { before.received },
+      @history.received,
+      if is_received { before.history.received.with_key(number) } else { before.history.received },
     )
     and @highest == max(before.highest, number)
     and @first_unsettled() == max(before.first_unsettled(), @oldest())
@@ -375,7 +426,7 @@ internal spec fn Run.has_stopped_waiting(
   counts_before: Counts,
 ) -> Bool {
   @first_unsettled() == @highest + 1
-    and before.history().accounts_for(before.first_unsettled(), @highest + 1, counts, counts_before)
+    and before.history.accounts_for(before.first_unsettled(), @highest + 1, counts, counts_before)
     and identical(self, Run {
       ..before,
       window: @window,
@@ -395,7 +446,7 @@ internal spec fn Run.has_judged(
 ) -> Bool {
   delay = last_delay(@baseline.timings, @baseline.span, @baseline.age)
   is_overdue = delay > (@deadline else delay)
-  identical(@overdue, if is_overdue { earlier.with_key(number) } else { earlier })
+  identical(@history.overdue, if is_overdue { earlier.with_key(number) } else { earlier })
     and counts.overdue == counts_before.overdue + Int(is_overdue)
     and counts.max_delay == max(counts_before.max_delay, delay)
 }

@@ -166,7 +166,7 @@ fn Stream.restart_at(edit self, jump: Jump, timing: Timing, edit counts: Counts)
   var next = Run.start(jump.sequence, jump.timing, @options, edit counts)
   spec started = counts
   _ = next.record(jump.sequence + 1, timing, edit counts)
-  proof settles_nothing(next.history(), next.oldest() - 1, counts, started)
+  proof settles_nothing(next.history, next.oldest() - 1, counts, started)
   @current = next
   :restarted(jump.sequence + 1)
 }
@@ -239,7 +239,7 @@ internal spec fn Stream.held_count(self) -> Int { @jumps.size }
 // dropout.
 internal spec fn Stream.accounts_for_run_end(self, counts: Counts, counts_before: Counts) -> Bool {
   if @current is some(run) {
-    run.history().accounts_for(run.first_unsettled(), run.highest + 2, counts, counts_before)
+    run.history.accounts_for(run.first_unsettled(), run.highest + 2, counts, counts_before)
   } else {
     counts.has_lost(0, counts_before) and counts.has_closed_dropout(0, counts_before)
   }
