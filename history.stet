@@ -34,7 +34,9 @@ internal spec fn History.is_missing(self, number: Int) -> Bool {
   @lowest <= number <= @highest and not @received.has(number)
 }
 
-internal spec fn History.status(self, number: Int) -> Status {
+// Returns none for a number outside the range.
+internal spec fn History.status(self, number: Int) -> Status? {
+  if not (@lowest <= number <= @highest) { return none }
   if @is_missing(number) { :hole } else if @overdue.has(number) { :overdue } else { :on_time }
 }
 
@@ -224,6 +226,15 @@ proof fn longest_in_turn(history: History, from: Int, next: Int, to: Int, before
     == history.longest_dropout(next, to, dropout)
 
   if to > next { longest_in_turn(history, from, next, to - 1, before) }
+}
+
+// Settling no numbers changes no count, and nor does settling any that are below the range.
+internal proof fn settles_below_range(history: History, from: Int, to: Int, counts: Counts) {
+  decreases to - from
+  require history.is_valid(), from == to or from < to <= history.lowest
+  claim history.accounts_for(from, to, counts, counts)
+
+  if to > from { settles_below_range(history, from, to - 1, counts) }
 }
 
 // Nothing is settled by a number at or below the range's low end.

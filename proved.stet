@@ -179,7 +179,7 @@ pub fn settled_numbers_stay_as_they_were(
 spec fn has_same_past(stream: Stream, before: Stream) -> Bool {
   stream.current is some(run)
     and before.current is some(earlier)
-    and run.lowest == earlier.lowest
+    and run.history.lowest == earlier.history.lowest
     and every number: Int {
       number > earlier.highest
         or run.history.received.has(number) == earlier.history.received.has(number)

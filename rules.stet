@@ -21,7 +21,7 @@ internal spec fn Arrival.starts_range(
     outcome is :in_order(number)
       and number == @sequence
       and after.current is some(run)
-      and run.lowest == @sequence
+      and run.history.lowest == @sequence
       and run.highest == @sequence
       and run.first_unsettled() == run.oldest()
       and counts.expected == @counts_before.expected + 1
@@ -55,7 +55,7 @@ internal spec fn Arrival.ignores_skipped_numbers(
       and run.highest == number
       and run.range_size() == 2
       and run.first_unsettled() == run.oldest()
-      and @before.holds(run.lowest)
+      and @before.holds(run.history.lowest)
       and after.options.is_sent_as(number, @sequence)
       and counts.expected == @counts_before.expected + 2
       and counts.received == @counts_before.received + 2

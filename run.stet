@@ -2,7 +2,7 @@
 
 import ./baseline { Baseline, last_delay }
 import ./counts { Counts }
-import ./history { History, settles_in_turn, settles_next, settles_stretch }
+import ./history { History, settles_below_range, settles_in_turn, settles_next, settles_stretch }
 import ./options { Options }
 import ./timing { Timing }
 import ./window { Status, Window }
@@ -16,10 +16,9 @@ pub type Outcome =
   | held            // It's a huge jump, and later arrivals decide what it was.
   | restarted(Int)  // It confirmed a restart. The new run begins with the number before it.
 
-// The observed range is lowest..=highest. The window ends at highest, and has no holes below
-// lowest. A number is settled as it leaves the window, or sooner by a call of settle.
+// The window ends at the highest number. A number is settled as it leaves the window, or sooner by
+// a call of settle.
 internal type Run {
-  internal readonly lowest: Int,
   internal readonly highest: Int,
   internal readonly window: Window,
   // How many holes have been settled since a received number last was.
@@ -39,7 +38,6 @@ internal fn Run.start(number: Int, timing: Timing, options: Options, edit counts
   counts.add_pending(1)
   counts.receive(0s, false)
   Run {
-    lowest: number,
     highest: number,
     window: Window.new(options.window),
     baseline: Baseline.new(options.baseline_span, options.baseline_age, timing),
@@ -78,14 +76,12 @@ internal fn Run.record(edit self, number: Int, timing: Timing, edit counts: Coun
   }
 
   behind = @highest - number
-  if behind >= @window.unsettled {
-    // A settled number can't be received, so the range can't grow down to one either.
-    is_copy = behind < @window.size and number >= @lowest and not @window.is_hole(behind)
-    return if is_copy { :duplicate(number) } else { :too_late(number) }
-  }
+  found = @window.status(behind)
+  if found is some(:on_time | :overdue) { return :duplicate(number) }
 
-  if number < @lowest { @extend_down_to(number, edit counts) }
-  if not @window.is_hole(behind) { return :duplicate(number) }
+  // A settled number can't be received, so the range can't grow down to one either.
+  if behind >= @window.unsettled { return :too_late(number) }
+  if found is none { @extend_down_to(behind, edit counts) }
   status = @receive(number, timing, edit counts)
   @window.set(behind, status)
   counts.add_reordered(behind)
@@ -110,7 +106,7 @@ internal fn Run.settle(edit self, edit counts: Counts) -> Int {
     invariant counts.lost + counts.pending == old counts.lost + old counts.pending
 
     spec (next, open, misses, midway) = (@first_unsettled(), @open_losses, @open_dropout, counts)
-    @count(@window.settle_next(), edit counts)
+    if @window.settle_next() is some(status) { @count(status, edit counts) }
     proof settles_next(@history, first, next, open, misses, counts, midway, old counts)
   }
 
@@ -130,7 +126,7 @@ internal fn Run.finish(take self, edit counts: Counts) {
 
   _ = @settle(edit counts)
   spec (misses, midway) = (@open_dropout, counts)
-  @count(:on_time, edit counts)
+  @close_dropout(edit counts)
   proof settles_next(history, first, @highest + 1, 0, misses, counts, midway, old counts)
 }
 
@@ -149,7 +145,13 @@ inline fn Run.advance_to(edit self, number: Int, status: Status, edit counts: Co
   proved require number == @history.highest and status == @history.status(number)
   proved require @can_take_in(number - @highest - 1, :hole)
   claim @highest == number and @has_moved_to(number, counts, old self, old counts)
-  claim @has_added(number - old @highest - 1, Int(status == :overdue), counts, old self, old counts)
+  claim @is_in_step_but_for(
+    number - old @highest - 1,
+    Int(status == :overdue),
+    counts,
+    old self,
+    old counts,
+  )
 
   spec first = @first_unsettled()
   gap = number - @highest - 1
@@ -160,7 +162,7 @@ inline fn Run.advance_to(edit self, number: Int, status: Status, edit counts: Co
 }
 
 // Moves the window up over a gap of this many holes.
-fn Run.skip(edit self, gap: Int, edit counts: Counts) {
+inline fn Run.skip(edit self, gap: Int, edit counts: Counts) {
   proved require @can_take_in(gap, :hole)
   claim @highest == old @highest + gap and @has_taken_in(gap, :hole, counts, old self, old counts)
 
@@ -184,15 +186,16 @@ inline fn Run.take_in_holes(edit self, count: Int, edit counts: Counts) {
   claim @highest == old @highest + count
   claim @has_taken_in(count, :hole, counts, old self, old counts)
 
-  passed = min(count, @window.size - @window.unsettled)
-  for done in 0..passed {
+  spec (first, oldest) = (@first_unsettled(), @oldest())
+  spare = min(count, @window.spare_places())
+  for done in 0..spare {
     invariant @has_taken_in(done, :hole, counts, old self, old counts)
 
-    @window.slide_past_settled(:hole)
+    @window.slide_into_spare(:hole)
+    proof settles_below_range(@history, first, max(first, oldest + done + 1), counts)
   }
 
-  spec (first, oldest) = ((old self).first_unsettled(), @oldest())
-  for done in passed..count {
+  for done in spare..count {
     invariant @has_taken_in(done, :hole, counts, old self, old counts)
 
     spec (open, misses, midway) = (@open_losses, @open_dropout, counts)
@@ -203,16 +206,17 @@ inline fn Run.take_in_holes(edit self, count: Int, edit counts: Counts) {
   @highest += count
 }
 
-// Slides the next number into the window, and counts the one that leaves, unless that's settled and
-// so has been counted already.
+// Slides the next number into the window, and counts the one that leaves, unless its place is
+// spare.
 inline fn Run.take_in(edit self, status: Status, edit counts: Counts) {
   proved require @can_take_in(1, status)
   claim @highest == old @highest + 1 and @has_taken_in(1, status, counts, old self, old counts)
 
-  if @window.is_oldest_settled() {
-    @window.slide_past_settled(status)
+  spec (next, open, misses) = (@first_unsettled(), @open_losses, @open_dropout)
+  if @window.spare_places() > 0 {
+    @window.slide_into_spare(status)
+    proof settles_below_range(@history, next, max(next, @oldest() + 1), counts)
   } else {
-    spec (next, open, misses) = (@oldest(), @open_losses, @open_dropout)
     @count(@window.slide(status), edit counts)
     proof settles_next(@history, next, next, open, misses, counts, old counts, old counts)
   }
@@ -229,9 +233,11 @@ inline fn Run.count(edit self, status: Status, edit counts: Counts) {
 
   counts.close_losses(@open_losses)
   @open_losses = 0
-  if status == :overdue {
-    @open_dropout += 1
-  } else if @open_dropout > 0 {
+  if status == :overdue { @open_dropout += 1 } else { @close_dropout(edit counts) }
+}
+
+inline fn Run.close_dropout(edit self, edit counts: Counts) {
+  if @open_dropout > 0 {
     counts.close_dropout(@open_dropout)
     @open_dropout = 0
   }
@@ -244,40 +250,32 @@ fn Run.lose(edit self, count: Size, edit counts: Counts) {
 }
 
 // The first message to arrive may have overtaken others, so the range can grow at its low end too.
-fn Run.extend_down_to(edit self, number: Int, edit counts: Counts) {
-  proved require @is_valid() and @is_unsettled(number) and number < @lowest
-  claim @window.unsettled == old @window.unsettled
-  claim @highest == old @highest and @lowest == number and @is_in_step(counts, old self, old counts)
-  claim identical(@history, old @history)
-  claim @open_losses == old @open_losses and @open_dropout == old @open_dropout
-  claim counts == Counts { ..old counts, expected: counts.expected, pending: counts.pending }
-  claim every behind in 0..@window.size {
-    @window.status(behind)
-      == if number <= @highest - behind < old @lowest {
-        :hole
-      } else {
-        (old @window).status(behind)
-      }
+fn Run.extend_down_to(edit self, behind: Int, edit counts: Counts) {
+  proved require @window.filled <= behind < @window.unsettled
+  spec holes = behind + 1 - old @window.filled
+  claim identical(self, Run { ..old self, window: @window })
+  claim @window.has_holes_below(holes, old @window)
+  claim counts == Counts {
+    ..old counts,
+    expected: old counts.expected + holes,
+    pending: old counts.pending + holes,
   }
 
-  for missing in number..@lowest {
-    invariant @window.hole_count() == (old self).window.hole_count() + missing - number
-    invariant @window.overdue_count() == (old self).window.overdue_count()
-    invariant every behind in 0..@window.size {
-      @window.status(behind)
-        == if number <= @highest - behind < missing { :hole } else { (old @window).status(behind) }
-    }
+  added = behind + 1 - @window.filled
+  for done in 0..added {
+    invariant @window.has_holes_below(done, old @window)
 
-    @window.set(@highest - missing, :hole)
+    @window.add_hole_below()
   }
 
-  counts.add_pending(@lowest - number)
-  @lowest = number
+  counts.add_pending(added)
 }
 
 // The claims are written in terms of these definitions.
 
-internal spec fn Run.is_in_range(self, number: Int) -> Bool { @lowest <= number <= @highest }
+internal spec fn Run.is_in_range(self, number: Int) -> Bool {
+  @history.lowest <= number <= @highest
+}
 
 internal spec fn Run.is_in_window(self, number: Int) -> Bool {
   @highest - @window.size < number <= @highest
@@ -288,21 +286,22 @@ internal spec fn Run.is_unsettled(self, number: Int) -> Bool {
 }
 
 internal spec fn Run.is_pending(self, number: Int) -> Bool {
-  @is_unsettled(number) and @window.is_hole(@highest - number)
+  @is_unsettled(number) and @window.status(@highest - number) == :hole
 }
 
-internal spec fn Run.range_size(self) -> Int { @highest - @lowest + 1 }
+internal spec fn Run.range_size(self) -> Int { @highest - @history.lowest + 1 }
 
 internal spec fn Run.open_misses(self) -> Int { @open_dropout + @window.overdue_count() }
 
-// Returns the lowest number in the window, which is the next to leave it.
+// Returns the number for the window's oldest place, which is the next to leave. It may be below the
+// range.
 internal spec fn Run.oldest(self) -> Int { @highest - @window.size + 1 }
 
 // Returns the next number to be settled. That's the oldest, unless settle has been called.
 internal spec fn Run.first_unsettled(self) -> Int { @highest - @window.unsettled + 1 }
 
 internal spec fn Run.is_valid(self) -> Bool {
-  @lowest == @history.lowest and @highest == @history.highest and @follows_history(@highest)
+  @highest == @history.highest and @follows_history(@highest)
 }
 
 // Whether the window, if it ends at top, has the true status of each of its numbers. The open
@@ -310,6 +309,7 @@ internal spec fn Run.is_valid(self) -> Bool {
 // there.
 spec fn Run.follows_history(self, top: Int) -> Bool {
   @history.is_valid()
+    and @window.filled == min(@window.size, top - @history.lowest + 1)
     and @history.has_gap(@open_losses, top - @window.unsettled + 1)
     and @history.has_misses(@open_dropout, top - @window.unsettled + 1)
     and every behind in 0..@window.size { @window.status(behind) == @history.status(top - behind) }
@@ -334,7 +334,7 @@ spec fn Run.has_taken_in(
   holes = if status == :hole { count } else { 0 }
   overdue = if status == :overdue { count } else { 0 }
   @has_moved_to(before.highest + count, counts, before, counts_before)
-    and @has_added(holes, overdue, counts, before, counts_before)
+    and @is_in_step_but_for(holes, overdue, counts, before, counts_before)
 }
 
 // Whether the window now ends at top, and the counts have the unsettled numbers that left it.
@@ -362,7 +362,7 @@ spec fn Run.has_moved_to(
 
 // Whether the counts have changed by just as much as the run has, but for the holes and overdue
 // numbers that came into the window. Those were counted beforehand.
-spec fn Run.has_added(
+spec fn Run.is_in_step_but_for(
   self,
   holes: Int,
   overdue: Int,
@@ -405,7 +405,8 @@ internal spec fn Run.has_recorded(
     )
     and @highest == max(before.highest, number)
     and @first_unsettled() == max(before.first_unsettled(), @oldest())
-    and @lowest == (if is_received { min(before.lowest, number) } else { before.lowest })
+    and @history.lowest
+      == (if is_received { min(before.history.lowest, number) } else { before.history.lowest })
     and counts.expected == counts_before.expected + @range_size() - before.range_size()
     and counts.received == counts_before.received + Int(is_received)
     and counts.reordered == counts_before.reordered + Int(outcome is :reordered(_))

@@ -281,7 +281,7 @@ spec fn Stream.has_begun_run(
   counts_before: Counts,
 ) -> Bool {
   @current is some(run)
-    and run.lowest == lowest
+    and run.history.lowest == lowest
     and run.highest == highest
     and run.first_unsettled() == run.oldest()
     and run.has_judged(highest, counts, SpecSet<Int>(), counts_before)
