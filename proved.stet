@@ -70,24 +70,21 @@ pub fn overdue_has_a_cause(edit stream: Stream, sequence: Int, timing: Timing) -
   )
 }
 
-// The end of a block can't hide a spike. A message that a run receives is overdue if the one before
-// it was quicker by more than the deadline, unless it begins the blocks afresh.
+// The end of a block can't hide a spike. Only one that begins the blocks afresh isn't overdue.
 pub fn spike_is_overdue(edit stream: Stream, sequence: Int, timing: Timing) -> ProofOnly<Bool> {
   proved require stream.is_valid()
   claim result
 
   var counts = Counts {}
   _ = stream.record(sequence, timing, edit counts)
-  spec timings = stream.timings()
-  spec is_spike = stream.options.deadline is some(deadline)
-    and timings.size >= 2
-    and timing.transit - timings[timings.size - 2].transit > deadline
-    and not begins_afresh(timings, stream.options.baseline_span, stream.options.baseline_age)
-  proof_only(counts.received == 0 or not is_spike or counts.overdue == 1)
+  proof_only(
+    not has_let_spike_pass(stream, timing, counts)
+      or begins_afresh(stream.timings(), stream.options.baseline_span, stream.options.baseline_age)
+  )
 }
 
 // Nor can the age hide one from a sender that keeps sending. However the blocks fall, a spike is
-// overdue if it was sent at most an age after the message before it.
+// overdue unless it was sent more than an age after the message before it.
 pub fn spike_within_an_age_is_overdue(
   edit stream: Stream,
   sequence: Int,
@@ -98,12 +95,28 @@ pub fn spike_within_an_age_is_overdue(
 
   var counts = Counts {}
   _ = stream.record(sequence, timing, edit counts)
-  spec timings = stream.timings()
-  spec is_spike = stream.options.deadline is some(deadline)
-    and timings.size >= 2
-    and timing.transit - timings[timings.size - 2].transit > deadline
-    and time_between(timings[timings.size - 2], timing) <= stream.options.baseline_age.micros()
-  proof_only(counts.received == 0 or not is_spike or counts.overdue == 1)
+  proof_only(
+    not has_let_spike_pass(stream, timing, counts)
+      or time_between(previous_timing(stream), timing) > stream.options.baseline_age.micros()
+  )
+}
+
+// A spike is a received message that's slower, by more than the deadline, than the one that its run
+// received just before. This is whether the message just recorded is one, and wasn't counted as
+// overdue. The counts are of that message alone.
+spec fn has_let_spike_pass(stream: Stream, timing: Timing, counts: Counts) -> Bool {
+  counts.received != 0
+    and stream.options.deadline is some(deadline)
+    and stream.timings().size >= 2
+    and timing.transit - previous_timing(stream).transit > deadline
+    and counts.overdue != 1
+}
+
+// Returns the times of the message that the run received just before its latest.
+spec fn previous_timing(stream: Stream) -> Timing {
+  require stream.timings().size >= 2
+
+  stream.timings()[stream.timings().size - 2]
 }
 
 // Drift isn't blamed on the link, however slowly the sender sends or long it pauses, and whatever
