@@ -19,7 +19,8 @@ internal fn Jitter.new() -> Jitter { Jitter {} }
 internal fn Jitter.estimate(self) -> Duration {
   claim -8 <= @scaled - 16 * result.micros() < 8
 
-  Int((@scaled + gain / 2) / gain) * 1us
+  // The sum is never negative, so this rounds as / would, and it's quicker.
+  Int((@scaled + gain / 2).floor_div(gain)) * 1us
 }
 
 internal fn Jitter.add(edit self, transit: Duration) {

@@ -1,5 +1,6 @@
 // Follows one unbroken run of a sender's numbers, which are already extended.
 
+import hint
 import ./baseline { Baseline, last_delay }
 import ./counts { Counts }
 import ./history { History, settles_below_range, settles_in_turn, settles_next, settles_stretch }
@@ -46,7 +47,12 @@ internal fn Run.start(number: Int, timing: Timing, options: Options, edit counts
   }
 }
 
-internal fn Run.record(edit self, number: Int, timing: Timing, edit counts: Counts) -> Outcome {
+internal inline fn Run.record(
+  edit self,
+  number: Int,
+  timing: Timing,
+  edit counts: Counts,
+) -> Outcome {
   proved require @is_valid()
   claim @is_valid() and @is_in_step(counts, old self, old counts)
   claim counts.has_same_arrivals(old counts)
@@ -261,6 +267,7 @@ fn Run.extend_down_to(edit self, behind: Int, edit counts: Counts) {
     pending: old counts.pending + holes,
   }
 
+  hint.no_inline()  // This is rare, and would slow record if it were inlined there.
   added = behind + 1 - @window.filled
   for done in 0..added {
     invariant @window.has_holes_below(done, old @window)

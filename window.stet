@@ -95,8 +95,8 @@ internal inline fn Window.slide_into_spare(edit self, status: Status) {
   require @spare_places() > 0
   claim @has_slid(status, old self) and @has_swapped(none, status, old self)
 
-  @filled = min(@filled + 1, @size)
-  @unsettled = min(@unsettled + 1, @size)
+  if @filled < @size { @filled += 1 }
+  if @unsettled < @size { @unsettled += 1 }
   _ = @rotate(status)
 
   // Each count is of the same numbers as before, and the new one.
@@ -131,7 +131,7 @@ inline fn Window.load(self, slot: Size) -> Status {
   if @holes.has(slot) { :hole } else if @overdue.has(slot) { :overdue } else { :on_time }
 }
 
-fn Window.store(edit self, slot: Size, status: Status) {
+inline fn Window.store(edit self, slot: Size, status: Status) {
   require slot < @size
 
   if status == :hole { @holes.add(slot) } else { @holes.remove(slot) }
