@@ -1,6 +1,5 @@
 // Follows one unbroken run of a sender's numbers, which are already extended.
 
-import hint
 import ./baseline { Baseline, last_delay }
 import ./counts { Counts }
 import ./history { History, settles_below_range, settles_in_turn, settles_next, settles_stretch }
@@ -267,7 +266,6 @@ fn Run.extend_down_to(edit self, behind: Int, edit counts: Counts) {
     pending: old counts.pending + holes,
   }
 
-  hint.no_inline()  // This is rare, and would slow record if it were inlined there.
   added = behind + 1 - @window.filled
   for done in 0..added {
     invariant @window.has_holes_below(done, old @window)
